@@ -1,0 +1,26 @@
+// A reel of tape, as a caller describes it.
+must not panic
+
+import json { Json }
+
+pub const max_length_mm = 5_000_000
+
+pub type Length = Int where 1 <= it <= max_length_mm
+pub type Thickness = Int where 10 <= it <= 100
+pub type Width = Int where 3000 <= it <= 51_000
+pub type HubDiameter = Int where 30 <= it <= 150
+pub type Inertia = Int where 100 <= it <= 100_000
+pub type Tension = Int where 100 <= it <= 20_000
+
+// The defaults are for quarter-inch standard play tape on a 10.5 inch metal reel. The deck's
+// take-up reel is always of the same kind as the one that's loaded.
+pub data Reel {
+  length_mm: Length,
+  thickness_um: Thickness = 50,
+  width_um: Width = 6350,
+  hub_diameter_mm: HubDiameter = 114,
+  empty_inertia_g_cm2: Inertia = 20_000,
+  max_tension_mn: Tension = 1500,
+}
+
+pub Reel is Json

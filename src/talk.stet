@@ -1,0 +1,56 @@
+// Handles one connection: it reads each line, carries it out, and sends the reply.
+import json
+import net
+import shared_state
+import tasks
+import server/listener
+import ./protocol { Request, error_reply }
+import ./state { Refusal, Shared }
+
+const max_line_size = 256 << 10
+
+pub const options: listener.Options = listener.Options {
+  shutdown_timeout: 4s,
+  files_per_connection: 0,
+  limits: tasks.Limits { cpu: :per_slice(10s), memory: (1 << 20) + 16 * max_line_size },
+}
+
+pub fn handle_connection(edit connection: listener.Connection) {
+  loop {
+    connection.mark_idle()  // A shutdown doesn't wait for a connection that is between requests.
+    line = connection.read_line(max_line_size)
+    request = protocol.parse(line) catch e {
+      match e {
+        // The caller may be speaking some other protocol, so the connection is closed.
+        :unknown_command => return connection.send("{error_reply("unknown_command", "goodbye")}\n")
+        :bad_argument(why) => connection.send("{error_reply("bad_argument", why)}\n")
+      }
+
+      continue
+    }
+
+    reply = carry_out(request) catch Refusal(refusal) { error_reply(refusal.name, refusal.message) }
+    connection.send("{reply}\n")
+  }
+}
+
+fn carry_out(request: Request) -> Text {
+  match request {
+    :load(reel) => shared_state.change(Shared, (state, _) => state.load(reel))
+    :unload => shared_state.change(Shared, (state, _) => state.unload())
+    :describe => return shared_state.read(Shared, state => "ok {json.encode(state.loaded())}")
+  }
+
+  "ok"
+}
+
+// The listener calls this whenever a connection ends, unless handle_connection returned normally.
+pub fn send_goodbye(socket: net.Conn, reason: listener.EndReason) {
+  line = match reason {
+    :full => error_reply("full", "the server has no room for this connection")
+    :too_long => error_reply("too_long", "a line may have at most {max_line_size} bytes")
+    :draining | :idle | :stopped(_) | :closed | :aborted => return
+  }
+
+  _ = Net.write(socket, "{line}\n")
+}

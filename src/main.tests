@@ -44,6 +44,14 @@ test "a bad description is refused with the reason, on one line" with scenarios 
   })
 }
 
+test "a reel that couldn't be braked without overstraining its tape is refused" with scenarios {
+  with_server(() => {
+    heavy = `load {"length_mm":1000,"hub_diameter_mm":30,"max_tension_mn":100}`
+    expect ask("a", heavy) == "error too_heavy these reels can't be moved within that tension"
+    expect ask("a", "describe") == "error no_reel no reel is loaded"
+  })
+}
+
 test "a line that isn't a command closes the connection" with scenarios {
   with_server(() => {
     reply = write_bytes("a", "eject\n{load_plain}\n", 1s)

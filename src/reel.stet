@@ -2,8 +2,7 @@
 must not panic
 
 import json { Json }
-
-pub const max_length_mm = 5_000_000
+import ./units { Position, Span, max_length_mm, um_per_mm }
 
 pub type Length = Int where 1 <= it <= max_length_mm
 pub type Thickness = Int where 10 <= it <= 100
@@ -24,3 +23,7 @@ pub data Reel {
 }
 
 pub Reel is Json
+
+pub fn Reel.length(self) -> Position { @length_mm * um_per_mm }
+
+pub fn Reel.whole_tape(self) -> Span { Span { low: 0, high: @length() } }

@@ -1,0 +1,17 @@
+// The simulation counts in whole micrometres and ticks, so it's exact and it repeats. A tick is
+// 8 ms because every standard tape speed is then a whole number of micrometres per tick.
+must not panic
+
+pub const ticks_per_second = 125
+pub const um_per_mm = 1000
+pub const max_length_mm = 5_000_000
+pub const max_length = max_length_mm * um_per_mm
+
+// A place on the tape, in micrometres from its start. For the heads, that's how much tape is on the
+// take-up reel.
+pub type Position = Int where 0 <= it <= max_length
+
+// The tape from one place to another, including both.
+pub data Span { low: Position, high: Position } where low <= high
+
+pub fn Span.has(self, position: Int) -> Bool { @low <= position <= @high }

@@ -2,7 +2,7 @@
 must not panic
 
 import json { Json }
-import ./units { Position, Span, max_length_mm, um_per_mm }
+import ./units { Position, Span, Speed, max_length_mm, um_per_mm }
 
 pub type Length = Int where 1 <= it <= max_length_mm
 pub type Thickness = Int where 10 <= it <= 100
@@ -10,6 +10,23 @@ pub type Width = Int where 3000 <= it <= 51_000
 pub type HubDiameter = Int where 30 <= it <= 150
 pub type Inertia = Int where 100 <= it <= 100_000
 pub type Tension = Int where 100 <= it <= 20_000
+
+// The standard speeds, which callers give in inches a second.
+pub table PlaySpeed | per_tick: Speed {
+  ips_1_7_8         | 381
+  ips_3_3_4         | 762
+  ips_7_1_2         | 1524
+  ips_15            | 3048
+  ips_30            | 6096
+}
+
+PlaySpeed is Json {
+  ips_1_7_8 as "1.875"
+  ips_3_3_4 as "3.75"
+  ips_7_1_2 as "7.5"
+  ips_15 as "15"
+  ips_30 as "30"
+}
 
 // The defaults are for quarter-inch standard play tape on a 10.5 inch metal reel. The deck's
 // take-up reel is always of the same kind as the one that's loaded.
@@ -20,6 +37,7 @@ pub data Reel {
   hub_diameter_mm: HubDiameter = 114,
   empty_inertia_g_cm2: Inertia = 20_000,
   max_tension_mn: Tension = 1500,
+  play_ips: PlaySpeed = :ips_7_1_2,
 }
 
 pub Reel is Json

@@ -12,6 +12,12 @@ pub const max_speed = max_speed_mm_s * um_per_mm / ticks_per_second
 // In micrometres per tick, so it's also how far the tape moves in one tick.
 pub type Speed = Int where 0 <= it <= max_speed
 
+pub type SpeedMmPerSecond = Int where 1 <= it <= max_speed_mm_s
+
+pub fn speed_of(mm_per_second: SpeedMmPerSecond) -> Speed {
+  mm_per_second * um_per_mm / ticks_per_second
+}
+
 // Forward is toward the take-up reel.
 pub type Direction = forward | back
 
@@ -27,6 +33,8 @@ pub type Position = Int where 0 <= it <= max_length
 
 // The tape from one place to another, including both.
 pub data Span { low: Position, high: Position } where low <= high
+
+pub fn Span.at(position: Position) -> Span { Span { low: position, high: position } }
 
 pub fn Span.has(self, position: Int) -> Bool { @low <= position <= @high }
 

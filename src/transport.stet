@@ -1,0 +1,190 @@
+// The deck with a reel on it, one tick at a time. Nothing here waits or reads a clock.
+//
+// `position` is where the tape really is. It only feeds the physics, and every decision is made
+// from `estimate`.
+must only panic explicitly
+
+import ./estimate { Truth }
+import ./governor { Braking }
+import ./reel { Reel }
+import ./sensors { Readings }
+import ./tension { Acceleration }
+import ./units { Direction, Position, Span, Speed }
+
+// After every stop, the tape stands still for 200 ms.
+pub const settling_ticks = 25
+
+// What a caller last asked for. It goes back to `stop` once it has been carried out.
+pub type Order = stop | play | wind(Direction, Speed)
+
+// What the mechanism is doing. It stays in `playing` or `winding` until it has finished braking.
+pub type Mode = stopped | settling(ticks_left: Size) | playing | winding
+
+// What an order asks of the mechanism at this moment.
+data Demand { mode: Mode, direction: Direction, speed: Speed }
+
+pub type Transport {
+  pub readonly reel: Reel,
+  pub readonly braking: Braking,
+  pub readonly order: Order = :stop,
+  pub readonly mode: Mode = :stopped,
+  pub readonly direction: Direction = :forward,
+  pub readonly speed: Speed = 0,
+  pub readonly position: Position = 0,
+  pub readonly tension_mn: Int,
+  pub readonly readings: Readings = Readings {},
+  pub readonly counter: Int = 0,  // the roller's own count, which is never corrected
+  pub readonly estimate: Span = Span { low: 0, high: 0 },
+}
+  // **The tape never runs off either reel, and it's where the deck says it is.**
+  claim @estimate.has(@position) and @estimate.high <= @reel.length()
+
+  // **The tape is never pulled too hard,** and never goes slack.
+  claim 0 < @tension_mn <= @reel.max_tension_mn
+
+  // The tape only moves while it's playing or winding, and nothing of a wind's speed or direction
+  // is ever carried into play.
+  claim if @mode is :stopped | :settling(_) { @speed == 0 }
+  claim if @mode is :playing { @direction is :forward and @speed <= @reel.play_ips.per_tick }
+
+  // It's never too late to brake, and braking is safe anywhere on the tape.
+  claim governor.allows(@reel, Span.at(@position), @direction, @braking, @speed - @braking)
+  claim @braking <= tension.safe_acceleration(@reel, @reel.whole_tape())
+
+// Threads a reel at its start. Returns none if it couldn't be braked within its tension limit.
+pub fn Transport.threaded(reel: Reel) -> Transport? {
+  claim (result is none) == (tension.safe_acceleration(reel, reel.whole_tape()) == 0)
+  claim if result is some(deck) {
+    deck.reel == reel and deck.position == 0 and deck.is_at_rest()
+  }
+
+  braking = try Braking.of(tension.safe_acceleration(reel, reel.whole_tape()))
+  Transport { reel, braking, tension_mn: tension.at_steady_speed(reel) }
+}
+
+pub fn Transport.is_at_rest(self) -> Bool { @mode is :stopped and @order is :stop }
+
+// Replaces the current order. Nothing moves until the next tick.
+pub fn Transport.give(edit self, order: Order) {
+  claim identical(self, Transport { ..old self, order })
+
+  @order = order
+}
+
+pub fn Transport.tick(edit self) {
+  // The tape moves by just its speed, on the same reel.
+  claim @position == old @position + @direction.signed(@speed) and @reel == old @reel
+
+  // **A change from winding to play goes through a full stop.** Play only begins from `stopped`,
+  // which only follows a whole spell of settling. So does every other start, and every reversal.
+  claim match old @mode {
+    :stopped => @speed == 0 and @mode is not :settling(_)
+    :settling(left) => @mode == if left > 1 { Mode.settling(left - 1) } else { Mode.stopped }
+    :playing | :winding => @mode
+      == if @speed > 0 { old @mode } else { Mode.settling(settling_ticks) }
+  }
+
+  claim if old @mode is not :stopped { @direction == old @direction }
+
+  // The reported tension is what this change of speed causes.
+  claim (@speed - old @speed).abs() <= tension.max_acceleration
+    and @tension_mn
+      == tension.at(@reel, old @position, signed_change(@direction, old @speed, @speed))
+
+  match @mode {
+    :stopped => @engage()
+    :settling(left) => @settle(left)
+    :playing | :winding => @roll(@next_speed())
+  }
+}
+
+fn Transport.demand(self) -> Demand {
+  match @order {
+    :stop => Demand { mode: :stopped, direction: @direction, speed: 0 }
+    :play => Demand { mode: :playing, direction: :forward, speed: @reel.play_ips.per_tick }
+    :wind(direction, speed) => Demand { mode: :winding, direction, speed }
+  }
+}
+
+fn Transport.allowed_speed(self, demand: Demand) -> Speed {
+  min(demand.speed, governor.top_speed(@reel, @estimate, demand.direction, @braking))
+}
+
+// Starts on the order, or ends it if there's no further to go.
+fn Transport.engage(edit self) {
+  proved require @mode is :stopped
+
+  demand = @demand()
+  @tension_mn = tension.at_steady_speed(@reel)
+  if @allowed_speed(demand) == 0 {
+    @order = :stop
+    return
+  }
+
+  @mode = demand.mode
+  @direction = demand.direction
+}
+
+fn Transport.settle(edit self, ticks_left: Size) {
+  proved require @speed == 0
+
+  @tension_mn = tension.at_steady_speed(@reel)
+  @mode = if ticks_left > 1 { :settling(ticks_left - 1) } else { :stopped }
+}
+
+// Moves toward the allowed speed, or toward a stop if the order needs another mode or direction.
+fn Transport.next_speed(self) -> Speed {
+  claim @may_run_at(result)
+
+  demand = @demand()
+  is_engaged = demand.mode == @mode and demand.direction == @direction
+  target = if is_engaged { @allowed_speed(demand) } else { 0 }
+  speed = if target < @speed {
+    max(target, @speed - @braking)
+  } else {
+    min(target, @speed + tension.safe_acceleration(@reel, @estimate))
+  }
+
+  proof governor.estimate_is_cautious(@reel, @estimate, @position, @direction, @braking, target)
+  proof tension.safe_acceleration_is_safe(
+    @reel,
+    if target < @speed { @reel.whole_tape() } else { @estimate },
+    @position,
+    signed_change(@direction, @speed, speed),
+  )
+
+  speed
+}
+
+spec fn Transport.may_run_at(self, speed: Speed) -> Bool {
+  governor.allows(@reel, Span.at(@position), @direction, @braking, speed)
+    and (speed - @speed).abs() <= tension.max_acceleration
+    and tension.at(@reel, @position, signed_change(@direction, @speed, speed))
+      <= @reel.max_tension_mn
+    and if @mode is :playing { speed <= @reel.play_ips.per_tick }
+}
+
+fn signed_change(direction: Direction, from: Speed, to: Speed) -> Acceleration {
+  require -tension.max_acceleration <= to - from <= tension.max_acceleration
+
+  direction.signed(to) - direction.signed(from)
+}
+
+// Runs the tape for one tick, and reads the sensors.
+fn Transport.roll(edit self, speed: Speed) {
+  proved require @mode is :playing | :winding
+  proved require @may_run_at(speed)
+
+  proof governor.braking_is_enough(@reel, @position, @direction, @braking, speed)
+  @tension_mn = tension.at(@reel, @position, signed_change(@direction, @speed, speed))
+  @speed = speed
+  @position += @direction.signed(speed)
+
+  @readings = sensors.measure(@reel, @position, speed)
+  @counter = @counter.checked_add(@direction.signed(@readings.counted))
+    else panic("the counter needs millions of years to drift that far")
+  spec truth = Truth { position: @position, speed }
+  @estimate = estimate.update(@reel, @estimate, @direction, @readings, proof_only(truth))
+
+  if speed == 0 { @mode = :settling(settling_ticks) }
+}

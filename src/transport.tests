@@ -1,0 +1,83 @@
+import ./reel { PlaySpeed }
+import ./units { max_speed, ticks_per_second }
+
+const short_reel = Reel { length_mm: 60_000 }
+
+fn threaded(reel: Reel) -> Transport { Transport.threaded(reel) else panic("it's light enough") }
+
+fn Transport.run_for(edit self, order: Order, seconds: Int) {
+  @give(order)
+  for _ in 0..seconds * ticks_per_second { @tick() }
+}
+
+// Carries an order out, and calls `watch` after each tick.
+fn Transport.finish(edit self, order: Order, watch: fn(Transport)) {
+  @give(order)
+  for _ in 0..1_000_000 {
+    @tick()
+    watch(self)
+    if @is_at_rest() { return }
+  }
+
+  panic("the deck never came to rest")
+}
+
+test "play runs at exactly the reel's speed" {
+  var deck = threaded(Reel { ..short_reel, play_ips: each(PlaySpeed.all) })
+  deck.run_for(:play, 1)
+  start = deck.position
+  deck.run_for(:play, 8)
+  inches_in_8_seconds = match deck.reel.play_ips {
+    :ips_1_7_8 => 15
+    :ips_3_3_4 => 30
+    :ips_7_1_2 => 60
+    :ips_15 => 120
+    :ips_30 => 240
+  }
+
+  expect deck.position - start == inches_in_8_seconds * 25_400
+}
+
+test "a wind reaches top speed, and stops by itself within 2 mm of each end" {
+  var deck = threaded(short_reel), fastest = 0
+  deck.finish(:wind(:forward, max_speed), now => fastest = max(fastest, now.speed))
+  expect fastest == max_speed and 59_998_000 <= deck.position <= 60_000_000
+
+  deck.finish(:wind(:back, max_speed), _ => {})
+  expect deck.position <= 2000
+}
+
+test "an order with nowhere to go ends at once" {
+  var deck = threaded(short_reel)
+  deck.give(:wind(:back, max_speed))
+  deck.tick()
+  expect deck.is_at_rest() and deck.position == 0
+}
+
+test "play after a wind waits for the tape to stop and settle" {
+  var deck = threaded(short_reel)
+  deck.run_for(:wind(:forward, max_speed), 8)
+  deck.run_for(:wind(each(Direction.all), each(1524, max_speed)), 6)
+  expect deck.mode is :winding and deck.speed > 0
+
+  deck.give(:play)
+  var ticks_still = 0
+  while deck.mode is not :playing {
+    ticks_still = if deck.speed == 0 { ticks_still + 1 } else { 0 }
+    deck.tick()
+  }
+
+  expect ticks_still == settling_ticks + 1
+}
+
+test "tension rises while the speed changes, and falls back" {
+  var deck = threaded(short_reel)
+  deck.run_for(:wind(:forward, max_speed), 1)
+  expect 1200 < deck.tension_mn <= 1500
+  deck.run_for(:wind(:forward, max_speed), 4)
+  expect deck.tension_mn == 500
+  deck.run_for(:stop, 1)
+  expect 1200 < deck.tension_mn <= 1500
+  deck.run_for(:stop, 4)
+  expect deck.tension_mn == 500 and deck.is_at_rest()
+}

@@ -1,16 +1,26 @@
 // These tests run the real main on a simulated network and clock, so a wait takes no time and a
 // race can be repeated.
+import json
 import tasks
-import server/scenarios { checkpoint, send_sigterm, write_bytes }
+import server/scenarios { checkpoint, send_sigterm, wait, write_bytes }
+import ./report { Status }
 
-fn with_server(scenario: fn()) {
-  scenarios.run(main, settings: ["--listen", "127.0.0.1:8090"], scenario)
+fn with_server(scenario: fn()) { with_speedup(1, scenario) }
+
+fn with_speedup(speedup: Int, scenario: fn()) {
+  scenarios.run(main, settings: ["--listen", "127.0.0.1:8090", "--speedup", "{speedup}"], scenario)
 }
 
 // Sends a line on the named connection, which stays open, and returns what arrives within a second.
 fn ask(connection: Str, line: Str) -> Text {
   write_bytes(connection, "{line}\n", 1s).bytes().utf8_lossy().trim_suffix("\n")
 }
+
+fn status_in(reply: Str) -> Status {
+  json.decode<Status>(reply.trim_prefix("ok ")) catch _ { panic("not a status: {reply}") }
+}
+
+fn status() -> Status { status_in(ask("observer", "status")) }
 
 const load_plain = `load {"length_mm":100000}`
 
@@ -61,9 +71,72 @@ test "a line that isn't a command closes the connection" with scenarios {
   })
 }
 
-test "a shutdown doesn't wait for an idle caller" with scenarios {
+test "a new reel is at its start, and at rest" with scenarios {
+  with_server(() => {
+    for command in ["status", "play", "stop", "wind back"] {
+      expect ask("a", command) == "error no_reel no reel is loaded"
+    }
+
+    expect ask("a", `load {"length_mm":762000}`) == "ok"
+    expect ask("a", "status")
+      == `ok {"mode":"stopped","order":"stop","position_mm":0.000,"uncertainty_mm":0.000,`
+        + `"true_position_mm":0.000,"counter_mm":0.000,"speed_mm_s":0.000,"tension_mn":500,`
+        + `"supply":{"diameter_mm":248.004,"inertia_g_cm2":51543,"rpm":0.000},`
+        + `"take_up":{"diameter_mm":114.000,"inertia_g_cm2":20000,"rpm":0.000}}`
+  })
+}
+
+test "the tape keeps time with the clock, or with a multiple of it" with scenarios {
+  speedup = each(1, 20)
+  with_speedup(speedup, () => {
+    expect ask("a", load_plain) == "ok"
+    wait(5s)  // Time at rest isn't made up for later.
+    expect ask("a", "play") == "ok"
+    started = checkpoint().at
+    wait(10s)
+    now = status()
+    expect now.mode == "playing" and now.speed_mm_s == 190.5
+
+    // Each reply takes the test 100 ms to read, and the tape needs about 50 ms to get going.
+    expected_um = (checkpoint().at - started) * 1905 / 10 * speedup
+    expect (now.true_position_mm.units - expected_um).abs() <= 20_000 * speedup
+  })
+}
+
+test "a wind carries on after its caller leaves, and the reel stays on till it stops"
+    with scenarios {
   with_server(() => {
     expect ask("a", load_plain) == "ok"
+    expect ask("a", "wind forward 2000") == "ok"
+    scenarios.close("a")
+    wait(5s)
+    expect status().speed_mm_s == 2000 and status().take_up.rpm > status().supply.rpm
+    expect ask("b", "wind back 100") == "ok"
+    wait(3s)
+    expect status().speed_mm_s == -100
+    expect ask("b", "unload") == "error moving stop the tape first"
+    expect ask("b", "stop") == "ok"
+    wait(1s)
+    expect ask("b", "unload") == "ok"
+  })
+}
+
+test "a bad wind is refused" with scenarios {
+  with_server(() => {
+    expect ask("a", load_plain) == "ok"
+    for argument in ["", "up", "forward 0", "forward 5001", "back -1", "back 1 2"] {
+      expect ask("a", "wind {argument}")
+        == "error bad_argument use wind forward|back [MM_PER_SECOND], from 1 to 5000"
+    }
+
+    expect status().order == "stop"
+  })
+}
+
+test "a shutdown doesn't wait for an idle caller, or for the tape" with scenarios {
+  with_server(() => {
+    expect ask("a", load_plain) == "ok"
+    expect ask("a", each("play", "stop")) == "ok"
     since = checkpoint()
     send_sigterm()
     expect since.exit_codes() == [0]

@@ -1,30 +1,48 @@
 // The one deck that all connections share. A change runs on a draft, so if it's refused, the deck
 // stays as it was.
-import shared_state { SharedState }
-import ./tension
+must only panic explicitly
+
+import shared_state { SharedState, Tx }
+import tasks
 import ./reel { Reel }
+import ./transport { Order, Transport }
+
+pub const order_given = tasks.Notify.new()
 
 pub shared port Shared = SharedState<State>
 
-pub type State { reel: Reel? = none }
+pub type State { deck: Transport? = none }
 
 pub table Refusal | message: Str {
   no_reel         | "no reel is loaded"
   already_loaded  | "unload the current reel first"
   too_heavy       | "these reels can't be moved within that tension"
+  moving          | "stop the tape first"
 }
 
 pub fn new() -> SharedState<State> { shared_state.new(State {}) }
 
+pub fn State.loaded(self) -> read Transport { @deck else fail Refusal.no_reel }
+
+pub fn State.is_at_rest(self) -> Bool { @deck?.is_at_rest() else true }
+
 pub fn State.load(edit self, reel: Reel) {
-  if @reel is not none { fail Refusal.already_loaded }
-  if tension.safe_acceleration(reel, reel.whole_tape()) == 0 { fail Refusal.too_heavy }
-  @reel = reel
+  if @deck is not none { fail Refusal.already_loaded }
+  @deck = Transport.threaded(reel) else fail Refusal.too_heavy
 }
 
 pub fn State.unload(edit self) {
-  if @reel is none { fail Refusal.no_reel }
-  @reel = none
+  if not @loaded().is_at_rest() { fail Refusal.moving }
+  @deck = none
 }
 
-pub fn State.loaded(self) -> read Reel { @reel else fail Refusal.no_reel }
+pub fn State.give(edit self, edit tx: Tx, order: Order) {
+  edit deck = @deck else fail Refusal.no_reel
+  deck.give(order)
+  tx.wake_all(order_given)
+}
+
+pub fn State.advance(edit self, ticks: Size) {
+  edit deck = @deck else return
+  for _ in 0..ticks { deck.tick() }
+}

@@ -1,11 +1,13 @@
 // Handles one connection: it reads each line, carries it out, and sends the reply.
-import json
+import json { Json }
 import net
 import shared_state
 import tasks
 import server/listener
 import ./protocol { Request, error_reply }
+import ./report
 import ./state { Refusal, Shared }
+import ./transport { Transport }
 
 const max_line_size = 256 << 10
 
@@ -38,10 +40,17 @@ fn carry_out(request: Request) -> Text {
   match request {
     :load(reel) => shared_state.change(Shared, (state, _) => state.load(reel))
     :unload => shared_state.change(Shared, (state, _) => state.unload())
-    :describe => return shared_state.read(Shared, state => "ok {json.encode(state.loaded())}")
+    :give(order) => shared_state.change(Shared, (state, tx) => state.give(edit tx, order))
+    :describe => return ask_deck(deck => deck.reel)
+    :status => return ask_deck(report.status)
   }
 
   "ok"
+}
+
+fn ask_deck<T: Json + Owned>(question: pure fn(Transport) -> T) -> Text {
+  answer = shared_state.read(Shared, state => question(state.loaded()))
+  "ok {json.encode(answer)}"
 }
 
 // The listener calls this whenever a connection ends, unless handle_connection returned normally.

@@ -1,0 +1,69 @@
+// What callers are told about the deck, in the units that they use.
+must only panic explicitly
+
+import json { Json }
+import ./pack
+import ./reel { Reel }
+import ./sensors { Spin }
+import ./transport { Transport }
+import ./units { Position, ticks_per_second }
+
+// Three places, so a length in millimetres is exact.
+pub type Thousandths = Decimal(3)
+
+pub data Status {
+  mode: Text,
+  order: Text,
+  position_mm: Thousandths,
+  uncertainty_mm: Thousandths,
+  true_position_mm: Thousandths,
+  counter_mm: Thousandths,
+  speed_mm_s: Thousandths,
+  tension_mn: Int,
+  supply: ReelStatus,
+  take_up: ReelStatus,
+}
+
+pub data ReelStatus { diameter_mm: Thousandths, inertia_g_cm2: Int, rpm: Thousandths }
+
+pub Status is Json
+
+pub fn status(deck: Transport) -> Status {
+  // **The tape is where the deck says it is.**
+  claim result.true_position_mm.units == deck.position
+  claim (result.position_mm.units - deck.position).abs() <= result.uncertainty_mm.units
+
+  claim result.speed_mm_s.units == deck.direction.signed(deck.speed) * 125
+  claim result.tension_mn == deck.tension_mn
+
+  Status {
+    mode: match deck.mode {
+      :stopped => "stopped"
+      :settling(_) => "settling"
+      :playing => "playing"
+      :winding => "winding"
+    },
+    order: match deck.order {
+      :stop => "stop"
+      :play => "play"
+      :wind(_, _) => "wind"
+    },
+    position_mm: Thousandths.units(deck.estimate.middle()),
+    uncertainty_mm: Thousandths.units(deck.estimate.reach()),
+    true_position_mm: Thousandths.units(deck.position),
+    counter_mm: Thousandths.units(deck.counter),
+    speed_mm_s: Thousandths.units(deck.direction.signed(deck.speed * ticks_per_second)),
+    tension_mn: deck.tension_mn,
+    supply: reel_status(deck.reel, deck.reel.length() - deck.position, deck.readings.supply),
+    take_up: reel_status(deck.reel, deck.position, deck.readings.take_up),
+  }
+}
+
+fn reel_status(reel: Reel, wound: Position, spin: Spin) -> ReelStatus {
+  two_pi_millionths = 6_283_185
+  ReelStatus {
+    diameter_mm: Thousandths.units(pack.diameter(reel, wound)),
+    inertia_g_cm2: pack.inertia(reel, wound),
+    rpm: Thousandths.units(spin * 60 * 1000 / two_pi_millionths),
+  }
+}

@@ -3,9 +3,9 @@ must not panic
 
 part proofs/governor
 
-import ./reel { Reel }
+import ./reel { Fragile, Millimetres, Reel, splice_margin_mm }
 import ./tension
-import ./units { Direction, Position, Span, Speed, max_speed }
+import ./units { Direction, Position, Span, Speed, max_speed, um_per_mm }
 
 // How much the speed falls in each tick of braking.
 pub type Braking = Int where 1 <= it <= tension.max_acceleration
@@ -41,11 +41,34 @@ fn end_zone(reel: Reel, direction: Direction) -> Zone {
   Zone { span: Span.at(if direction is :forward { reel.length() } else { 0 }), limit: 0 }
 }
 
+fn fragile_zone(stretch: Fragile) -> Zone {
+  Zone {
+    span: Span { low: stretch.from_mm * um_per_mm, high: stretch.to_mm * um_per_mm },
+    limit: units.speed_of(stretch.max_speed_mm_s),
+  }
+}
+
+fn splice_zone(reel: Reel, splice: Millimetres) -> Zone {
+  from_mm = max(splice - splice_margin_mm, 0)
+  to_mm = min(splice + splice_margin_mm, units.max_length_mm)
+  fragile_zone(Fragile { from_mm, to_mm, max_speed_mm_s: reel.splice_speed_mm_s })
+}
+
 // The highest speed that every zone of the reel allows.
 pub fn top_speed(reel: Reel, heads: Span, direction: Direction, braking: Braking) -> Speed {
   claim allows(reel, heads, direction, braking, result)
+  claim result == max_speed or not allows(reel, heads, direction, braking, result + 1)
 
-  end_zone(reel, direction).top_speed(heads, direction, braking)
+  var speed = end_zone(reel, direction).top_speed(heads, direction, braking)
+  for stretch in reel.fragile {
+    speed = min(speed, fragile_zone(stretch).top_speed(heads, direction, braking))
+  }
+
+  for splice in reel.splices_mm {
+    speed = min(speed, splice_zone(reel, splice).top_speed(heads, direction, braking))
+  }
+
+  speed
 }
 
 pub spec fn allows(
@@ -56,37 +79,26 @@ pub spec fn allows(
   speed: Int,
 ) -> Bool {
   speed <= end_zone(reel, direction).top_speed(heads, direction, braking)
+    and (every stretch in reel.fragile {
+      speed <= fragile_zone(stretch).top_speed(heads, direction, braking)
+    })
+    and every splice in reel.splices_mm {
+      speed <= splice_zone(reel, splice).top_speed(heads, direction, braking)
+    }
 }
 
-// What's allowed anywhere in the estimate is allowed at the true position.
-pub proof fn estimate_is_cautious(
-  reel: Reel,
-  heads: Span,
-  position: Position,
-  direction: Direction,
-  braking: Braking,
-  speed: Speed,
-) {
-  require heads.has(position), allows(reel, heads, direction, braking, speed)
-
-  claim allows(reel, Span.at(position), direction, braking, speed)
-
-  zone_is_cautious(end_zone(reel, direction), heads, position, direction, braking)
-}
-
-// A tick at an allowed speed stays on the tape, and after it, braking is always enough.
-pub proof fn braking_is_enough(
-  reel: Reel,
-  from: Position,
-  direction: Direction,
-  braking: Braking,
-  speed: Speed,
-) {
-  require from <= reel.length(), allows(reel, Span.at(from), direction, braking, speed)
-
-  spec to = from + direction.signed(speed)
-  claim 0 <= to <= reel.length() and allows(reel, Span.at(to), direction, braking, speed - braking)
-
-  zone_is_obeyed(end_zone(reel, direction), from, direction, braking, speed)
-  zone_can_be_braked_for(end_zone(reel, direction), from, to, direction, braking, speed)
+// Whether one tick's move, between two true positions, keeps to the limits in the description. It
+// uses the description's own units, and none of the code above.
+pub spec fn keeps_limits(reel: Reel, from: Int, to: Int) -> Bool {
+  um_per_second = (to - from).abs() * 125
+  (every stretch in reel.fragile {
+    if min(from, to) <= stretch.to_mm * 1000 and stretch.from_mm * 1000 <= max(from, to) {
+      um_per_second <= stretch.max_speed_mm_s * 1000
+    }
+  })
+    and every splice in reel.splices_mm {
+      if min(from, to) <= (splice + 50) * 1000 and (splice - 50) * 1000 <= max(from, to) {
+        um_per_second <= reel.splice_speed_mm_s * 1000
+      }
+    }
 }

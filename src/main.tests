@@ -54,6 +54,26 @@ test "a bad description is refused with the reason, on one line" with scenarios 
   })
 }
 
+test "marks that aren't on the tape are refused, and so is a misspelled field" with scenarios {
+  with_server(() => {
+    for marks in [
+      `"fragile":[{"from_mm":5,"to_mm":4,"max_speed_mm_s":1}]`,
+      `"fragile":[{"from_mm":5,"to_mm":10,"max_speed_mm_s":1}]`,
+      `"fragile":[{"from_mm":1,"to_mm":2,"max_speed_mm_s":0}]`,
+      `"fragile":[{"from_mm":1,"to_mm":2}]`,
+      `"fragil":[]`,
+      `"fragile":null`,
+      `"splices_mm":[10]`,
+      `"splices_mm":[1],"splices_mm":[]`,
+      `"splices_mm":[` + "1,".repeat(1000) + "1]",
+    ] {
+      expect ask("a", `load {"length_mm":9,` + marks + "}").starts_with("error bad_argument ")
+    }
+
+    expect ask("a", `load {"length_mm":9,"splices_mm":[0,9]}`) == "ok"
+  })
+}
+
 test "a reel that couldn't be braked without overstraining its tape is refused" with scenarios {
   with_server(() => {
     heavy = `load {"length_mm":1000,"hub_diameter_mm":30,"max_tension_mn":100}`

@@ -2,8 +2,14 @@
 must not panic
 
 import json { Json }
-import ./units { Position, Span, Speed, max_length_mm, um_per_mm }
+import ./units { Position, Span, Speed, SpeedMmPerSecond, max_length_mm, um_per_mm }
 
+const max_marks = 1000
+
+// A splice is guarded for this far on each side, so it's taken slowly past the guides as well.
+pub const splice_margin_mm = 50
+
+pub type Millimetres = Int where 0 <= it <= max_length_mm
 pub type Length = Int where 1 <= it <= max_length_mm
 pub type Thickness = Int where 10 <= it <= 100
 pub type Width = Int where 3000 <= it <= 51_000
@@ -28,8 +34,12 @@ PlaySpeed is Json {
   ips_30 as "30"
 }
 
+pub data Fragile { from_mm: Millimetres, to_mm: Millimetres, max_speed_mm_s: SpeedMmPerSecond }
+  where from_mm <= to_mm, "from_mm can't be after to_mm"
+
 // The defaults are for quarter-inch standard play tape on a 10.5 inch metal reel. The deck's
-// take-up reel is always of the same kind as the one that's loaded.
+// take-up reel is always of the same kind as the one that's loaded. Marks may overlap, and may come
+// in any order.
 pub data Reel {
   length_mm: Length,
   thickness_um: Thickness = 50,
@@ -38,7 +48,14 @@ pub data Reel {
   empty_inertia_g_cm2: Inertia = 20_000,
   max_tension_mn: Tension = 1500,
   play_ips: PlaySpeed = :ips_7_1_2,
+  fragile: List<Fragile> = [],
+  splices_mm: List<Millimetres> = [],
+  splice_speed_mm_s: SpeedMmPerSecond = 400,
 }
+  where fragile.size <= max_marks and splices_mm.size <= max_marks,
+    "has over 1000 marks of one kind",
+    fragile.all(stretch => stretch.to_mm <= length_mm), "has a fragile stretch past its end",
+    splices_mm.all(splice => splice <= length_mm), "has a splice past its end"
 
 pub Reel is Json
 

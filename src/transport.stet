@@ -75,6 +75,9 @@ pub fn Transport.tick(edit self) {
   // The tape moves by just its speed, on the same reel.
   claim @position == old @position + @direction.signed(@speed) and @reel == old @reel
 
+  // **No fragile stretch or splice is crossed above its limit, in either direction.**
+  claim governor.keeps_limits(@reel, old @position, @position)
+
   // **A change from winding to play goes through a full stop.** Play only begins from `stopped`,
   // which only follows a whole spell of settling. So does every other start, and every reversal.
   claim match old @mode {

@@ -1,4 +1,4 @@
-import ./reel { PlaySpeed }
+import ./reel { Fragile, PlaySpeed }
 import ./units { max_speed, ticks_per_second }
 
 const short_reel = Reel { length_mm: 60_000 }
@@ -80,4 +80,48 @@ test "tension rises while the speed changes, and falls back" {
   expect 1200 < deck.tension_mn <= 1500
   deck.run_for(:stop, 4)
   expect deck.tension_mn == 500 and deck.is_at_rest()
+}
+
+// Runs the whole tape in one direction, and returns its speed in mm/s as it reaches each place.
+fn speeds_at(reel: Reel, order: Order, places_mm: [Int]) -> List<Int> {
+  var deck = threaded(reel), speeds = List.filled(places_mm.size, 0)
+  if order is :wind(:back, _) {
+    deck.finish(:wind(:forward, max_speed), _ => {})
+  }
+
+  deck.finish(order, now => {
+    before = now.position - now.direction.signed(now.speed)
+    for index, place in places_mm {
+      if min(before, now.position) <= place * 1000 <= max(before, now.position) {
+        speeds[index] = now.speed / 8
+      }
+    }
+  })
+
+  speeds
+}
+
+test "a wind slows for fragile stretches and splices, either way, and speeds up between them" {
+  reel = Reel {
+    length_mm: 150_000,
+    fragile: [
+      Fragile { from_mm: 41_000, to_mm: 41_000, max_speed_mm_s: 20 },
+      Fragile { from_mm: 40_000, to_mm: 42_000, max_speed_mm_s: 100 },
+    ],
+    splices_mm: [110_000],
+  }
+
+  places = [20_000, 40_000, 41_000, 42_000, 75_000, 109_950, 110_050, 130_000]
+  expect speeds_at(reel, :wind(each(Direction.all), max_speed), places)
+    == [5000, 100, 20, 100, 5000, 400, 400, 5000]
+}
+
+test "play slows for a fragile stretch, but not for a splice that's rated above its speed" {
+  reel = Reel {
+    length_mm: 5000,
+    fragile: [Fragile { from_mm: 0, to_mm: 1000, max_speed_mm_s: 50 }],
+    splices_mm: [3000],
+  }
+
+  expect speeds_at(reel, :play, [100, 1000, 1100, 3000]) == [50, 50, 190, 190]
 }

@@ -1,5 +1,66 @@
-// The lemmas about one zone, which the governor's proofs rest on.
+// Why the governor's speeds are safe: first for a whole reel, and then for one zone.
 part of governor
+
+// What's allowed anywhere in the estimate is allowed at the true position.
+pub proof fn estimate_is_cautious(
+  reel: Reel,
+  heads: Span,
+  position: Position,
+  direction: Direction,
+  braking: Braking,
+  speed: Speed,
+) {
+  require heads.has(position), allows(reel, heads, direction, braking, speed)
+
+  claim allows(reel, Span.at(position), direction, braking, speed)
+
+  zone_is_cautious(end_zone(reel, direction), heads, position, direction, braking)
+  prove every stretch in reel.fragile {
+    speed <= fragile_zone(stretch).top_speed(Span.at(position), direction, braking)
+  } by {
+    zone_is_cautious(fragile_zone(stretch), heads, position, direction, braking)
+  }
+
+  prove every splice in reel.splices_mm {
+    speed <= splice_zone(reel, splice).top_speed(Span.at(position), direction, braking)
+  } by {
+    zone_is_cautious(splice_zone(reel, splice), heads, position, direction, braking)
+  }
+}
+
+// A tick at an allowed speed stays on the tape and keeps to its limits, and after it, braking is
+// always enough.
+pub proof fn braking_is_enough(
+  reel: Reel,
+  from: Position,
+  direction: Direction,
+  braking: Braking,
+  speed: Speed,
+) {
+  require from <= reel.length(), allows(reel, Span.at(from), direction, braking, speed)
+
+  spec to = from + direction.signed(speed)
+  claim 0 <= to <= reel.length() and allows(reel, Span.at(to), direction, braking, speed - braking)
+  claim keeps_limits(reel, from, to)
+
+  zone_is_obeyed(end_zone(reel, direction), from, direction, braking, speed)
+  zone_can_be_braked_for(end_zone(reel, direction), from, to, direction, braking, speed)
+  prove every stretch in reel.fragile {
+    is_obeyed(fragile_zone(stretch), from, to)
+      and speed - braking <= fragile_zone(stretch).top_speed(Span.at(to), direction, braking)
+  } by {
+    zone_is_obeyed(fragile_zone(stretch), from, direction, braking, speed)
+    zone_can_be_braked_for(fragile_zone(stretch), from, to, direction, braking, speed)
+  }
+
+  prove every splice in reel.splices_mm {
+    is_obeyed(splice_zone(reel, splice), from, to)
+      and speed - braking <= splice_zone(reel, splice).top_speed(Span.at(to), direction, braking)
+  } by {
+    zone_is_obeyed(splice_zone(reel, splice), from, direction, braking, speed)
+    zone_can_be_braked_for(splice_zone(reel, splice), from, to, direction, braking, speed)
+  }
+}
 
 proof fn zone_is_cautious(
   zone: Zone,
@@ -30,9 +91,17 @@ proof fn zone_is_obeyed(
 ) {
   require speed <= zone.top_speed(Span.at(from), direction, braking)
 
-  spec to = from + direction.signed(speed)
-  claim if min(from, to) <= zone.span.high and zone.span.low <= max(from, to) {
-    speed <= zone.limit
+  claim is_obeyed(zone, from, from + direction.signed(speed))
+
+  // Without this step, the search is slow.
+  if speed > zone.limit and not zone.is_behind(Span.at(from), direction) {
+    approach_can_go_on(zone.limit, zone.gap(Span.at(from), direction), braking, speed)
+  }
+}
+
+spec fn is_obeyed(zone: Zone, from: Int, to: Int) -> Bool {
+  if min(from, to) <= zone.span.high and zone.span.low <= max(from, to) {
+    (to - from).abs() <= zone.limit
   }
 }
 

@@ -2,7 +2,7 @@
 // race can be repeated.
 import json
 import tasks
-import server/scenarios { checkpoint, send_sigterm, wait, write_bytes }
+import server/scenarios { checkpoint, send_sigterm, wait, write_bytes, write_bytes_until }
 import ./report { Status }
 
 fn with_server(scenario: fn()) { with_speedup(1, scenario) }
@@ -14,6 +14,12 @@ fn with_speedup(speedup: Int, scenario: fn()) {
 // Sends a line on the named connection, which stays open, and returns what arrives within a second.
 fn ask(connection: Str, line: Str) -> Text {
   write_bytes(connection, "{line}\n", 1s).bytes().utf8_lossy().trim_suffix("\n")
+}
+
+// Like `ask`, for a line whose reply may take up to a minute.
+fn ask_patiently(connection: Str, line: Str) -> Text {
+  reply = write_bytes_until(connection, "{line}\n", 60s, so_far => so_far.bytes().ends_with("\n"))
+  reply.bytes().utf8_lossy().trim_suffix("\n")
 }
 
 fn status_in(reply: Str) -> Status {
@@ -93,7 +99,7 @@ test "a line that isn't a command closes the connection" with scenarios {
 
 test "a new reel is at its start, and at rest" with scenarios {
   with_server(() => {
-    for command in ["status", "play", "stop", "wind back"] {
+    for command in ["status", "play", "stop", "wind back", "locate 0", "wait"] {
       expect ask("a", command) == "error no_reel no reel is loaded"
     }
 
@@ -153,10 +159,57 @@ test "a bad wind is refused" with scenarios {
   })
 }
 
-test "a shutdown doesn't wait for an idle caller, or for the tape" with scenarios {
+test "a locate corrects for the slipping counter, and wait reports the arrival" with scenarios {
+  with_speedup(10, () => {
+    expect ask("a", load_plain) == "ok"
+    expect ask("a", "locate 80000") == "ok"
+    expect ask("a", "wait 0") == "error timed_out the deck isn't at rest yet"
+    expect status().order == "locate"
+    arrived = status_in(ask_patiently("a", "wait"))
+    expect arrived.mode == "stopped" and arrived.order == "stop"
+    expect 79_999.5 <= arrived.true_position_mm <= 80_000.5 and arrived.counter_mm < 79_000
+  })
+}
+
+test "a wait gives up on time, and the tape plays on" with scenarios {
   with_server(() => {
     expect ask("a", load_plain) == "ok"
-    expect ask("a", each("play", "stop")) == "ok"
+    expect ask("a", "play\nwait 3") == "ok"  // The first reply isn't held back by the wait.
+    started = checkpoint().at
+    expect write_bytes("a", "", 5s).bytes() == "error timed_out the deck isn't at rest yet\n"
+    expect 2900 <= checkpoint().at - started <= 3100
+    expect status().mode == "playing"
+  })
+}
+
+test "a bad cue or wait is refused" with scenarios {
+  with_server(() => {
+    expect ask("a", load_plain) == "ok"
+    expect ask("a", "locate 100001") == "error past_end that cue is past the end of the tape"
+    for line in ["locate", "locate -1", "locate 1.5", "locate 5000001", "wait 3601", "wait x"] {
+      expect ask("a", line).starts_with("error bad_argument use ")
+    }
+
+    expect status().order == "stop"
+  })
+}
+
+test "callers who locate at once all see the deck stop at one of their cues" with scenarios {
+  with_speedup(10, () => {
+    expect ask("a", load_plain) == "ok"
+    arrivals = simulate(only: [], () => tasks.map_index(3, i => {
+      expect ask("caller-{i}", "locate {(i + 1) * 20_000}") == "ok"
+      status_in(ask_patiently("caller-{i}", "wait")).true_position_mm.to_int(:half_even)
+    }))
+
+    expect arrivals.all(place => place == arrivals[0]) and [20_000, 40_000, 60_000].has(arrivals[0])
+  })
+}
+
+test "a shutdown doesn't wait for a caller, or for the tape" with scenarios {
+  with_server(() => {
+    expect ask("a", load_plain) == "ok"
+    expect ask("a", each("play", "stop", "play\nwait")) == "ok"
     since = checkpoint()
     send_sigterm()
     expect since.exit_codes() == [0]

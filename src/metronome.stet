@@ -1,7 +1,7 @@
 // Ticks the deck in step with the clock, and sleeps while the deck is at rest.
 import shared_state
 import tasks
-import ./state { Shared, order_given }
+import ./state { Shared, is_at_rest, order_given }
 import ./units { ticks_per_second }
 
 // How many times faster than real time the deck runs.
@@ -15,9 +15,7 @@ pub fn run(speedup: Speedup) {
     while not is_at_rest() {
       next_beat += 1s / ticks_per_second
       if tasks.sleep(max(next_beat - Clock.monotonic(), 0s)) is not :woke { return }
-      shared_state.change(Shared, (state, _) => state.advance(speedup))
+      shared_state.change(Shared, (state, tx) => state.advance(edit tx, speedup))
     }
   }
 }
-
-fn is_at_rest() -> Bool { shared_state.read(Shared, state => state.is_at_rest()) }

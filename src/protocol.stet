@@ -1,14 +1,18 @@
 // The lines that callers send, and the lines that they get back. README.md describes both.
 import json
-import ./reel { Reel }
+import ./reel { Millimetres, Reel }
 import ./transport { Order }
-import ./units { Direction, SpeedMmPerSecond, max_speed, max_speed_mm_s }
+import ./units { Direction, SpeedMmPerSecond, max_speed, max_speed_mm_s, um_per_mm }
 
-pub type Request = load(Reel) | unload | describe | status | give(Order)
+pub type Request = load(Reel) | unload | describe | status | give(Order) | wait(Duration)
 
 // Why a line isn't a request.
 pub type BadLine = unknown_command | bad_argument(Text)
 
+const max_wait_seconds = 3600
+
+const locate_usage = "use locate MM, in whole millimetres from the start of the tape"
+const wait_usage = "use wait [SECONDS], from 0 to {max_wait_seconds}"
 const wind_usage = "use wind forward|back [MM_PER_SECOND], from 1 to {max_speed_mm_s}"
 
 pub fn parse(line: [u8]) -> Request fails BadLine {
@@ -22,6 +26,8 @@ pub fn parse(line: [u8]) -> Request fails BadLine {
     "play" => without_argument(:give(:play), argument)
     "stop" => without_argument(:give(:stop), argument)
     "wind" => :give(parse_wind(argument) else fail BadLine.bad_argument(wind_usage))
+    "locate" => :give(parse_locate(argument) else fail BadLine.bad_argument(locate_usage))
+    "wait" => :wait(parse_wait(argument) else fail BadLine.bad_argument(wait_usage))
     else => fail BadLine.unknown_command
   }
 }
@@ -45,6 +51,16 @@ fn parse_wind(argument: [u8]) -> Order? {
     }
     else => none
   }
+}
+
+fn parse_locate(argument: [u8]) -> Order? {
+  cue_mm = try Millimetres.of(try argument.parse_digits(10))
+  :locate(cue_mm * um_per_mm)
+}
+
+fn parse_wait(argument: [u8]) -> Duration? {
+  seconds = if argument.is_empty() { max_wait_seconds } else { try argument.parse_digits(10) }
+  if seconds <= max_wait_seconds { Duration.from_seconds(Int(seconds)) } else { none }
 }
 
 pub fn error_reply(code: Str, message: Str) -> Text { "error {code} {message}" }

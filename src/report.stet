@@ -47,6 +47,7 @@ pub fn status(deck: Transport) -> Status {
       :stop => "stop"
       :play => "play"
       :wind(_, _) => "wind"
+      :locate(_) => "locate"
     },
     position_mm: Thousandths.units(deck.estimate.middle()),
     uncertainty_mm: Thousandths.units(deck.estimate.reach()),

@@ -8,6 +8,7 @@ import ./reel { Reel }
 import ./transport { Order, Transport }
 
 pub const order_given = tasks.Notify.new()
+pub const came_to_rest = tasks.Notify.new()
 
 pub shared port Shared = SharedState<State>
 
@@ -18,13 +19,16 @@ pub table Refusal | message: Str {
   already_loaded  | "unload the current reel first"
   too_heavy       | "these reels can't be moved within that tension"
   moving          | "stop the tape first"
+  past_end        | "that cue is past the end of the tape"
 }
 
 pub fn new() -> SharedState<State> { shared_state.new(State {}) }
 
+pub fn is_at_rest() -> Bool { shared_state.read(Shared, state => state.is_at_rest()) }
+
 pub fn State.loaded(self) -> read Transport { @deck else fail Refusal.no_reel }
 
-pub fn State.is_at_rest(self) -> Bool { @deck?.is_at_rest() else true }
+fn State.is_at_rest(self) -> Bool { @deck?.is_at_rest() else true }
 
 pub fn State.load(edit self, reel: Reel) {
   if @deck is not none { fail Refusal.already_loaded }
@@ -38,11 +42,13 @@ pub fn State.unload(edit self) {
 
 pub fn State.give(edit self, edit tx: Tx, order: Order) {
   edit deck = @deck else fail Refusal.no_reel
+  if order is :locate(cue) and cue > deck.reel.length() { fail Refusal.past_end }
   deck.give(order)
   tx.wake_all(order_given)
 }
 
-pub fn State.advance(edit self, ticks: Size) {
+pub fn State.advance(edit self, edit tx: Tx, ticks: Size) {
   edit deck = @deck else return
   for _ in 0..ticks { deck.tick() }
+  if deck.is_at_rest() { tx.wake_all(came_to_rest) }
 }

@@ -6,7 +6,7 @@ import tasks
 import server/listener
 import ./protocol { Request, error_reply }
 import ./report
-import ./state { Refusal, Shared }
+import ./state { Refusal, Shared, came_to_rest, is_at_rest }
 import ./transport { Transport }
 
 const max_line_size = 256 << 10
@@ -31,21 +31,44 @@ pub fn handle_connection(edit connection: listener.Connection) {
       continue
     }
 
-    reply = carry_out(request) catch Refusal(refusal) { error_reply(refusal.name, refusal.message) }
+    reply = carry_out(edit connection, request) catch Refusal(refusal) {
+      error_reply(refusal.name, refusal.message)
+    }
+
     connection.send("{reply}\n")
   }
 }
 
-fn carry_out(request: Request) -> Text {
+fn carry_out(edit connection: listener.Connection, request: Request) -> Text {
   match request {
     :load(reel) => shared_state.change(Shared, (state, _) => state.load(reel))
     :unload => shared_state.change(Shared, (state, _) => state.unload())
     :give(order) => shared_state.change(Shared, (state, tx) => state.give(edit tx, order))
     :describe => return ask_deck(deck => deck.reel)
     :status => return ask_deck(report.status)
+    :wait(limit) => return wait_for_rest(edit connection, limit)
   }
 
   "ok"
+}
+
+// Replies with the status once the deck is at rest. It carries on if the caller closes its sending
+// side, as netcat does, since that caller may still be reading.
+fn wait_for_rest(edit connection: listener.Connection, limit: Duration) -> Text {
+  deadline = Clock.monotonic() + limit
+  connection.flush()
+  while not is_at_rest() {
+    if listener.is_draining() { fail listener.EndReason.draining }
+    left = deadline - Clock.monotonic()
+    if left <= 0s {
+      return error_reply("timed_out", "the deck isn't at rest yet")
+    }
+
+    // A shutdown doesn't end this wait, so it's kept short.
+    _ = connection.wait_for(came_to_rest, min(left, 500ms), is_at_rest)
+  }
+
+  ask_deck(report.status)
 }
 
 fn ask_deck<T: Json + Owned>(question: pure fn(Transport) -> T) -> Text {

@@ -14,8 +14,11 @@ import ./units { Direction, Position, Span, Speed }
 // After every stop, the tape stands still for 200 ms.
 pub const settling_ticks = 25
 
+// A locate is over once the tape has stopped with its estimate this near the cue, in micrometres.
+pub const cue_tolerance = 500
+
 // What a caller last asked for. It goes back to `stop` once it has been carried out.
-pub type Order = stop | play | wind(Direction, Speed)
+pub type Order = stop | play | wind(Direction, Speed) | locate(cue: Position)
 
 // What the mechanism is doing. It stays in `playing` or `winding` until it has finished braking.
 pub type Mode = stopped | settling(ticks_left: Size) | playing | winding
@@ -106,7 +109,22 @@ fn Transport.demand(self) -> Demand {
     :stop => Demand { mode: :stopped, direction: @direction, speed: 0 }
     :play => Demand { mode: :playing, direction: :forward, speed: @reel.play_ips.per_tick }
     :wind(direction, speed) => Demand { mode: :winding, direction, speed }
+    :locate(cue) => @demand_to_reach(cue)
   }
+}
+
+// A cue that's too near to brake for is overshot, and then approached from the other side.
+fn Transport.demand_to_reach(self, cue: Position) -> Demand {
+  here = @estimate.middle()
+  (direction, gap) = if cue >= here {
+    (Direction.forward, cue - here)
+  } else {
+    (Direction.back, here - cue)
+  }
+
+  has_arrived = @mode is :stopped and gap <= cue_tolerance
+  speed = if has_arrived { 0 } else { governor.approach_speed(0, gap, @braking) }
+  Demand { mode: :winding, direction, speed }
 }
 
 fn Transport.allowed_speed(self, demand: Demand) -> Speed {

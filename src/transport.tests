@@ -125,3 +125,19 @@ test "play slows for a fragile stretch, but not for a splice that's rated above 
 
   expect speeds_at(reel, :play, [100, 1000, 1100, 3000]) == [50, 50, 190, 190]
 }
+
+test "a locate stops within half a millimetre of its cue, from either side" {
+  var deck = threaded(Reel { length_mm: 762_000 })
+  for cue_mm in [500_000, 499_999, 500_001, 12_345, 762_000, 761_000, 0] {
+    deck.finish(:locate(cue_mm * 1000), _ => {})
+    expect (deck.position - cue_mm * 1000).abs() <= 500
+  }
+}
+
+test "a cue that's too near to brake for is overshot, and then reached" {
+  var deck = threaded(short_reel), furthest = 0
+  deck.run_for(:wind(:forward, max_speed), 5)
+  cue = deck.position + 100_000
+  deck.finish(:locate(cue), now => furthest = max(furthest, now.position))
+  expect furthest > cue + 5_000_000 and (deck.position - cue).abs() <= 500
+}

@@ -68,6 +68,8 @@ test "marks that aren't on the tape are refused, and so is a misspelled field" w
       `"fragile":[{"from_mm":1,"to_mm":2,"max_speed_mm_s":0}]`,
       `"fragile":[{"from_mm":1,"to_mm":2}]`,
       `"fragil":[]`,
+      `"restricted":[{"from_mm":5,"to_mm":4}]`,
+      `"restricted":[{"from_mm":5,"to_mm":10}]`,
       `"fragile":null`,
       `"splices_mm":[10]`,
       `"splices_mm":[1],"splices_mm":[]`,
@@ -107,7 +109,7 @@ test "a new reel is at its start, and at rest" with scenarios {
     expect ask("a", "status")
       == `ok {"mode":"stopped","order":"stop","position_mm":0.000,"uncertainty_mm":0.000,`
         + `"true_position_mm":0.000,"counter_mm":0.000,"speed_mm_s":0.000,"tension_mn":500,`
-        + `"supply":{"diameter_mm":248.004,"inertia_g_cm2":51543,"rpm":0.000},`
+        + `"muted":true,"supply":{"diameter_mm":248.004,"inertia_g_cm2":51543,"rpm":0.000},`
         + `"take_up":{"diameter_mm":114.000,"inertia_g_cm2":20000,"rpm":0.000}}`
   })
 }
@@ -203,6 +205,18 @@ test "callers who locate at once all see the deck stop at one of their cues" wit
     }))
 
     expect arrivals.all(place => place == arrivals[0]) and [20_000, 40_000, 60_000].has(arrivals[0])
+  })
+}
+
+test "play from a cue inside a restricted passage is muted until the passage ends" with scenarios {
+  with_server(() => {
+    reel = `{"length_mm":100000,"restricted":[{"from_mm":9000,"to_mm":11000}]}`
+    expect ask("a", "load {reel}\nlocate 10000") == "ok\nok"
+    _ = ask_patiently("a", "wait")
+    expect ask("a", "play") == "ok"
+    expect status().mode == "playing" and status().muted
+    wait(6s)
+    expect status().mode == "playing" and not status().muted
   })
 }
 

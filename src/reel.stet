@@ -37,6 +37,9 @@ PlaySpeed is Json {
 pub data Fragile { from_mm: Millimetres, to_mm: Millimetres, max_speed_mm_s: SpeedMmPerSecond }
   where from_mm <= to_mm, "from_mm can't be after to_mm"
 
+pub data Restricted { from_mm: Millimetres, to_mm: Millimetres }
+  where from_mm <= to_mm, "from_mm can't be after to_mm"
+
 // The defaults are for quarter-inch standard play tape on a 10.5 inch metal reel. The deck's
 // take-up reel is always of the same kind as the one that's loaded. Marks may overlap, and may come
 // in any order.
@@ -51,14 +54,22 @@ pub data Reel {
   fragile: List<Fragile> = [],
   splices_mm: List<Millimetres> = [],
   splice_speed_mm_s: SpeedMmPerSecond = 400,
+  restricted: List<Restricted> = [],
 }
-  where fragile.size <= max_marks and splices_mm.size <= max_marks,
+  where fragile.size <= max_marks and splices_mm.size <= max_marks and restricted.size <= max_marks,
     "has over 1000 marks of one kind",
     fragile.all(stretch => stretch.to_mm <= length_mm), "has a fragile stretch past its end",
-    splices_mm.all(splice => splice <= length_mm), "has a splice past its end"
+    splices_mm.all(splice => splice <= length_mm), "has a splice past its end",
+    restricted.all(passage => passage.to_mm <= length_mm), "has a restricted passage past its end"
 
 pub Reel is Json
 
 pub fn Reel.length(self) -> Position { @length_mm * um_per_mm }
 
 pub fn Reel.whole_tape(self) -> Span { Span { low: 0, high: @length() } }
+
+pub fn Reel.is_restricted_within(self, low: Position, high: Position) -> Bool {
+  @restricted.any(
+    passage => passage.from_mm * um_per_mm <= high and low <= passage.to_mm * um_per_mm
+  )
+}

@@ -20,6 +20,7 @@ pub data Status {
   counter_mm: Thousandths,
   speed_mm_s: Thousandths,
   tension_mn: Int,
+  muted: Bool,
   supply: ReelStatus,
   take_up: ReelStatus,
 }
@@ -35,6 +36,7 @@ pub fn status(deck: Transport) -> Status {
 
   claim result.speed_mm_s.units == deck.direction.signed(deck.speed) * 125
   claim result.tension_mn == deck.tension_mn
+  claim result.muted == not deck.is_audible
 
   Status {
     mode: match deck.mode {
@@ -55,6 +57,7 @@ pub fn status(deck: Transport) -> Status {
     counter_mm: Thousandths.units(deck.counter),
     speed_mm_s: Thousandths.units(deck.direction.signed(deck.speed * ticks_per_second)),
     tension_mn: deck.tension_mn,
+    muted: not deck.is_audible,
     supply: reel_status(deck.reel, deck.reel.length() - deck.position, deck.readings.supply),
     take_up: reel_status(deck.reel, deck.position, deck.readings.take_up),
   }

@@ -38,6 +38,7 @@ pub type Transport {
   pub readonly readings: Readings = Readings {},
   pub readonly counter: Int = 0,  // the roller's own count, which is never corrected
   pub readonly estimate: Span = Span { low: 0, high: 0 },
+  pub readonly is_audible: Bool = false,  // whether the tape that passed in the last tick was heard
 }
   // **The tape never runs off either reel, and it's where the deck says it is.**
   claim @estimate.has(@position) and @estimate.high <= @reel.length()
@@ -49,6 +50,13 @@ pub type Transport {
   // is ever carried into play.
   claim if @mode is :stopped | :settling(_) { @speed == 0 }
   claim if @mode is :playing { @direction is :forward and @speed <= @reel.play_ips.per_tick }
+
+  // **Nothing restricted is heard,** even for part of a tick, and nor is a wind.
+  claim if @is_audible {
+    @mode is :playing and every passage in @reel.restricted {
+      @position < passage.from_mm * 1000 or passage.to_mm * 1000 < @position - @speed
+    }
+  }
 
   // It's never too late to brake, and braking is safe anywhere on the tape.
   claim governor.allows(@reel, Span.at(@position), @direction, @braking, @speed - @braking)
@@ -91,6 +99,13 @@ pub fn Transport.tick(edit self) {
   }
 
   claim if old @mode is not :stopped { @direction == old @direction }
+
+  // Play is heard wherever the deck can be sure that it isn't restricted.
+  claim if @mode is :playing and @speed > 0 and not @is_audible {
+    any passage in @reel.restricted {
+      passage.from_mm * 1000 <= @estimate.high and old @estimate.low <= passage.to_mm * 1000
+    }
+  }
 
   // The reported tension is what this change of speed causes.
   claim (@speed - old @speed).abs() <= tension.max_acceleration
@@ -147,7 +162,7 @@ fn Transport.engage(edit self) {
 }
 
 fn Transport.settle(edit self, ticks_left: Size) {
-  proved require @speed == 0
+  proved require @mode is :settling(_)
 
   @tension_mn = tension.at_steady_speed(@reel)
   @mode = if ticks_left > 1 { :settling(ticks_left - 1) } else { :stopped }
@@ -204,8 +219,11 @@ fn Transport.roll(edit self, speed: Speed) {
   @readings = sensors.measure(@reel, @position, speed)
   @counter = @counter.checked_add(@direction.signed(@readings.counted))
     else panic("the counter needs millions of years to drift that far")
+  earliest = @estimate.low
   spec truth = Truth { position: @position, speed }
   @estimate = estimate.update(@reel, @estimate, @direction, @readings, proof_only(truth))
 
+  @is_audible =
+    @mode is :playing and speed > 0 and not @reel.is_restricted_within(earliest, @estimate.high)
   if speed == 0 { @mode = :settling(settling_ticks) }
 }

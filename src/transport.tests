@@ -1,4 +1,4 @@
-import ./reel { Fragile, PlaySpeed }
+import ./reel { Fragile, PlaySpeed, Restricted }
 import ./units { max_speed, ticks_per_second }
 
 const short_reel = Reel { length_mm: 60_000 }
@@ -140,4 +140,30 @@ test "a cue that's too near to brake for is overshot, and then reached" {
   cue = deck.position + 100_000
   deck.finish(:locate(cue), now => furthest = max(furthest, now.position))
   expect furthest > cue + 5_000_000 and (deck.position - cue).abs() <= 500
+}
+
+test "play is muted through restricted passages, and for at most 3 mm around them" {
+  reel = Reel {
+    length_mm: 5000,
+    restricted: [
+      Restricted { from_mm: 3000, to_mm: 3000 },  // shorter than a tick
+      Restricted { from_mm: 1500, to_mm: 2000 },
+      Restricted { from_mm: 1000, to_mm: 1600 },
+    ],
+  }
+
+  var deck = threaded(reel), was_audible = false, edges = List<Int>()
+  deck.finish(:play, now => {
+    if now.is_audible != was_audible { edges.push(now.position - now.speed) }
+    was_audible = now.is_audible
+  })
+
+  expect edges.size == 6 and edges[0] == 0 and edges[5] == deck.position
+  expect 997_000 <= edges[1] < 1_000_000 and 2_000_000 < edges[2] <= 2_003_000
+  expect 2_997_000 <= edges[3] < 3_000_000 and 3_000_000 < edges[4] <= 3_003_000
+}
+
+test "a wind is never heard, even at play speed" {
+  var deck = threaded(Reel { length_mm: 2000 })
+  deck.finish(:wind(:forward, 1524), now => { expect not now.is_audible })
 }

@@ -101,7 +101,7 @@ test "a line that isn't a command closes the connection" with scenarios {
 
 test "a new reel is at its start, and at rest" with scenarios {
   with_server(() => {
-    for command in ["status", "play", "stop", "wind back", "locate 0", "wait"] {
+    for command in ["status", "passes", "play", "stop", "wind back", "locate 0", "wait"] {
       expect ask("a", command) == "error no_reel no reel is loaded"
     }
 
@@ -217,6 +217,23 @@ test "play from a cue inside a restricted passage is muted until the passage end
     expect status().mode == "playing" and status().muted
     wait(6s)
     expect status().mode == "playing" and not status().muted
+  })
+}
+
+test "passes are reported for the whole tape, and start again with each load" with scenarios {
+  with_speedup(10, () => {
+    load = `load {"length_mm":10500}`
+    expect ask("a", load) == "ok"
+    for cue in [8500, 2500, 4500] {
+      expect ask("a", "locate {cue}") == "ok"
+      _ = ask_patiently("a", "wait")
+    }
+
+    expect ask("a", "passes")
+      == `ok [{"from_mm":0,"to_mm":2000,"passes":1},{"from_mm":2000,"to_mm":5000,"passes":3},`
+        + `{"from_mm":5000,"to_mm":9000,"passes":2},{"from_mm":9000,"to_mm":10500,"passes":0}]`
+    expect ask("a", "unload\n{load}") == "ok\nok"
+    expect ask("a", "passes") == `ok [{"from_mm":0,"to_mm":10500,"passes":0}]`
   })
 }
 

@@ -4,7 +4,7 @@ import ./reel { Millimetres, Reel }
 import ./transport { Order }
 import ./units { Direction, SpeedMmPerSecond, max_speed, max_speed_mm_s, um_per_mm }
 
-pub type Request = load(Reel) | unload | describe | status | give(Order) | wait(Duration)
+pub type Request = load(Reel) | unload | describe | status | passes | give(Order) | wait(Duration)
 
 // Why a line isn't a request.
 pub type BadLine = unknown_command | bad_argument(Text)
@@ -23,6 +23,7 @@ pub fn parse(line: [u8]) -> Request fails BadLine {
     "unload" => without_argument(:unload, argument)
     "describe" => without_argument(:describe, argument)
     "status" => without_argument(:status, argument)
+    "passes" => without_argument(:passes, argument)
     "play" => without_argument(:give(:play), argument)
     "stop" => without_argument(:give(:stop), argument)
     "wind" => :give(parse_wind(argument) else fail BadLine.bad_argument(wind_usage))

@@ -6,7 +6,8 @@ import ./pack
 import ./reel { Reel }
 import ./sensors { Spin }
 import ./transport { Transport }
-import ./units { Position, ticks_per_second }
+import ./units { Position, ticks_per_second, um_per_mm }
+import ./wear { stretch_length }
 
 // Three places, so a length in millimetres is exact.
 pub type Thousandths = Decimal(3)
@@ -70,4 +71,25 @@ fn reel_status(reel: Reel, wound: Position, spin: Spin) -> ReelStatus {
     inertia_g_cm2: pack.inertia(reel, wound),
     rpm: Thousandths.units(spin * 60 * 1000 / two_pi_millionths),
   }
+}
+
+// Neighbouring stretches that have passed the heads equally often.
+pub data Passes { from_mm: Int, to_mm: Int, passes: Int }
+
+pub Passes is Json
+
+// Covers the whole tape, in order.
+pub fn passes(deck: Transport) -> List<Passes> {
+  stretch_mm = stretch_length / um_per_mm
+  var ranges = List<Passes>()
+  for stretch, count in deck.wear.passes {
+    to_mm = min((stretch + 1) * stretch_mm, deck.reel.length_mm)
+    if edit ranges.last() is some(range) and range.passes == count {
+      range.to_mm = to_mm
+    } else {
+      ranges.push(Passes { from_mm: stretch * stretch_mm, to_mm, passes: count })
+    }
+  }
+
+  ranges
 }

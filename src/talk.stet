@@ -46,6 +46,7 @@ fn carry_out(edit connection: listener.Connection, request: Request) -> Text {
     :give(order) => shared_state.change(Shared, (state, tx) => state.give(edit tx, order))
     :describe => return ask_deck(deck => deck.reel)
     :status => return ask_deck(report.status)
+    :passes => return ask_deck(report.passes)
     :wait(limit) => return wait_for_rest(edit connection, limit)
   }
 

@@ -10,6 +10,7 @@ import ./reel { Reel }
 import ./sensors { Readings }
 import ./tension { Acceleration }
 import ./units { Direction, Position, Span, Speed }
+import ./wear { Wear }
 
 // After every stop, the tape stands still for 200 ms.
 pub const settling_ticks = 25
@@ -39,6 +40,7 @@ pub type Transport {
   pub readonly counter: Int = 0,  // the roller's own count, which is never corrected
   pub readonly estimate: Span = Span { low: 0, high: 0 },
   pub readonly is_audible: Bool = false,  // whether the tape that passed in the last tick was heard
+  pub readonly wear: Wear,
 }
   // **The tape never runs off either reel, and it's where the deck says it is.**
   claim @estimate.has(@position) and @estimate.high <= @reel.length()
@@ -58,6 +60,8 @@ pub type Transport {
     }
   }
 
+  claim @wear.passes.size == @reel.length().ceil_div(wear.stretch_length)
+
   // It's never too late to brake, and braking is safe anywhere on the tape.
   claim governor.allows(@reel, Span.at(@position), @direction, @braking, @speed - @braking)
   claim @braking <= tension.safe_acceleration(@reel, @reel.whole_tape())
@@ -70,7 +74,12 @@ pub fn Transport.threaded(reel: Reel) -> Transport? {
   }
 
   braking = try Braking.of(tension.safe_acceleration(reel, reel.whole_tape()))
-  Transport { reel, braking, tension_mn: tension.at_steady_speed(reel) }
+  Transport {
+    reel,
+    braking,
+    tension_mn: tension.at_steady_speed(reel),
+    wear: Wear.new(reel.length()),
+  }
 }
 
 pub fn Transport.is_at_rest(self) -> Bool { @mode is :stopped and @order is :stop }
@@ -106,6 +115,9 @@ pub fn Transport.tick(edit self) {
       passage.from_mm * 1000 <= @estimate.high and old @estimate.low <= passage.to_mm * 1000
     }
   }
+
+  // **No pass goes uncounted.**
+  claim @wear.has_counted(old @wear, old @position, @position)
 
   // The reported tension is what this change of speed causes.
   claim (@speed - old @speed).abs() <= tension.max_acceleration
@@ -213,6 +225,7 @@ fn Transport.roll(edit self, speed: Speed) {
 
   proof governor.braking_is_enough(@reel, @position, @direction, @braking, speed)
   @tension_mn = tension.at(@reel, @position, signed_change(@direction, @speed, speed))
+  @wear.record(@position, @direction, speed)
   @speed = speed
   @position += @direction.signed(speed)
 

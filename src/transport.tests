@@ -1,4 +1,4 @@
-import ./reel { Fragile, PlaySpeed, Restricted }
+import ./reel { Fragile, HubDiameter, Inertia, PlaySpeed, Restricted, Tension, Thickness, Width }
 import ./units { max_speed, ticks_per_second }
 
 const short_reel = Reel { length_mm: 60_000 }
@@ -166,4 +166,78 @@ test "play is muted through restricted passages, and for at most 3 mm around the
 test "a wind is never heard, even at play speed" {
   var deck = threaded(Reel { length_mm: 2000 })
   deck.finish(:wind(:forward, 1524), now => { expect not now.is_audible })
+}
+
+// ## Generated sessions
+// The proofs say that the deck does no harm. These also check that it gets its work done.
+
+type Percent = Int where 0 <= it <= 100
+type Ticks = Int where 0 <= it <= 400
+type ShortLength = Int where 1 <= it <= 4000
+type BriskSpeed = Int where 20 <= it <= 5000  // Slower ones only make a session longer.
+type Request = stop | play | wind(Direction, Speed) | locate(Percent)
+
+// A reel of any make. Its marks are placed by percentages, so that they're always on the tape.
+data Make {
+  length_mm: ShortLength,
+  thickness_um: Thickness,
+  width_um: Width,
+  hub_diameter_mm: HubDiameter,
+  empty_inertia_g_cm2: Inertia,
+  max_tension_mn: Tension,
+  play_ips: PlaySpeed,
+  fragile: [(Percent, Percent, BriskSpeed); 2],
+  splice: Percent,
+  restricted: (Percent, Percent),
+}
+
+fn Make.place(self, percent: Percent) -> Int { @length_mm * percent / 100 }
+
+fn Make.reel(self) -> Reel {
+  (one_end, other_end) = @restricted
+  Reel {
+    length_mm: @length_mm,
+    thickness_um: @thickness_um,
+    width_um: @width_um,
+    hub_diameter_mm: @hub_diameter_mm,
+    empty_inertia_g_cm2: @empty_inertia_g_cm2,
+    max_tension_mn: @max_tension_mn,
+    play_ips: @play_ips,
+    fragile: @fragile.map(((a, b, max_speed_mm_s)) => {
+      Fragile { from_mm: @place(min(a, b)), to_mm: @place(max(a, b)), max_speed_mm_s }
+    }),
+    splices_mm: [@place(@splice)],
+    restricted: [
+      Restricted {
+        from_mm: @place(min(one_end, other_end)),
+        to_mm: @place(max(one_end, other_end)),
+      },
+    ],
+  }
+}
+
+fn Make.order(self, request: Request) -> Order {
+  match request {
+    :stop => :stop
+    :play => :play
+    :wind(direction, speed) => :wind(direction, speed)
+    :locate(percent) => :locate(@place(percent) * 1000)
+  }
+}
+
+test "whatever came before, a locate comes to rest at its cue" (
+  make: Make,
+  requests: [(Request, Ticks); 6],
+  cue: Percent,
+) {
+  var deck = Transport.threaded(make.reel()) else return
+  for (request, ticks) in requests {
+    deck.give(make.order(request))
+    for _ in 0..ticks { deck.tick() }
+  }
+
+  deck.finish(make.order(:locate(cue)), _ => {})
+  miss = (deck.position - make.place(cue) * 1000).abs()
+  expect miss <= cue_tolerance + 2 * deck.estimate.reach()
+  expect deck.estimate.reach() <= 10_000
 }

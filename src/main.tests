@@ -60,6 +60,15 @@ test "a bad description is refused with the reason, on one line" with scenarios 
   })
 }
 
+test "the play speed is a number, and has to be a standard one" with scenarios {
+  with_server(() => {
+    expect ask("a", `load {"length_mm":9000,"play_ips":7}`)
+      == `error bad_argument "play_ips": must be 1.875, 3.75, 7.5, 15 or 30`
+    expect ask("a", `load {"length_mm":9000,"play_ips":3.75}` + "\nplay") == "ok\nok"
+    expect status().speed_mm_s == 95.25
+  })
+}
+
 test "marks that aren't on the tape are refused, and so is a misspelled field" with scenarios {
   with_server(() => {
     for marks in [

@@ -17,22 +17,10 @@ pub type HubDiameter = Int where 30 <= it <= 150
 pub type Inertia = Int where 100 <= it <= 100_000
 pub type Tension = Int where 100 <= it <= 20_000
 
-// The standard speeds, which callers give in inches a second.
-pub table PlaySpeed | per_tick: Speed {
-  ips_1_7_8         | 381
-  ips_3_3_4         | 762
-  ips_7_1_2         | 1524
-  ips_15            | 3048
-  ips_30            | 6096
-}
-
-PlaySpeed is Json {
-  ips_1_7_8 as "1.875"
-  ips_3_3_4 as "3.75"
-  ips_7_1_2 as "7.5"
-  ips_15 as "15"
-  ips_30 as "30"
-}
+// The standard speeds, in inches a second.
+pub type PlaySpeed = Decimal(3)
+  where it == 1.875 or it == 3.75 or it == 7.5 or it == 15 or it == 30,
+    "must be 1.875, 3.75, 7.5, 15 or 30"
 
 pub data Fragile { from_mm: Millimetres, to_mm: Millimetres, max_speed_mm_s: SpeedMmPerSecond }
   where from_mm <= to_mm, "from_mm can't be after to_mm"
@@ -50,7 +38,7 @@ pub data Reel {
   hub_diameter_mm: HubDiameter = 114,
   empty_inertia_g_cm2: Inertia = 20_000,
   max_tension_mn: Tension = 1500,
-  play_ips: PlaySpeed = :ips_7_1_2,
+  play_ips: PlaySpeed = 7.5,
   fragile: List<Fragile> = [],
   splices_mm: List<Millimetres> = [],
   splice_speed_mm_s: SpeedMmPerSecond = 400,
@@ -65,6 +53,14 @@ pub data Reel {
 pub Reel is Json
 
 pub fn Reel.length(self) -> Position { @length_mm * um_per_mm }
+
+pub fn Reel.play_speed(self) -> Speed {
+  // Nothing is lost to rounding.
+  claim result * 125 * 1000 == @play_ips.units * 25_400
+
+  um_per_inch = 25_400
+  @play_ips.units * um_per_inch / (1000 * units.ticks_per_second)
+}
 
 pub fn Reel.whole_tape(self) -> Span { Span { low: 0, high: @length() } }
 

@@ -51,7 +51,7 @@ pub type Transport {
   // The tape only moves while it's playing or winding, and nothing of a wind's speed or direction
   // is ever carried into play.
   claim if @mode is :stopped | :settling(_) { @speed == 0 }
-  claim if @mode is :playing { @direction is :forward and @speed <= @reel.play_ips.per_tick }
+  claim if @mode is :playing { @direction is :forward and @speed <= @reel.play_speed() }
 
   // **Nothing restricted is heard,** even for part of a tick, and nor is a wind.
   claim if @is_audible {
@@ -134,7 +134,7 @@ pub fn Transport.tick(edit self) {
 fn Transport.demand(self) -> Demand {
   match @order {
     :stop => Demand { mode: :stopped, direction: @direction, speed: 0 }
-    :play => Demand { mode: :playing, direction: :forward, speed: @reel.play_ips.per_tick }
+    :play => Demand { mode: :playing, direction: :forward, speed: @reel.play_speed() }
     :wind(direction, speed) => Demand { mode: :winding, direction, speed }
     :locate(cue) => @demand_to_reach(cue)
   }
@@ -209,7 +209,7 @@ spec fn Transport.may_run_at(self, speed: Speed) -> Bool {
     and (speed - @speed).abs() <= tension.max_acceleration
     and tension.at(@reel, @position, signed_change(@direction, @speed, speed))
       <= @reel.max_tension_mn
-    and if @mode is :playing { speed <= @reel.play_ips.per_tick }
+    and if @mode is :playing { speed <= @reel.play_speed() }
 }
 
 fn signed_change(direction: Direction, from: Speed, to: Speed) -> Acceleration {

@@ -23,18 +23,12 @@ fn Transport.finish(edit self, order: Order, watch: fn(Transport)) {
 }
 
 test "play runs at exactly the reel's speed" {
-  var deck = threaded(Reel { ..short_reel, play_ips: each(PlaySpeed.all) })
+  speeds: [(PlaySpeed, Int); 5] = [(1.875, 15), (3.75, 30), (7.5, 60), (15, 120), (30, 240)]
+  (play_ips, inches_in_8_seconds) = speeds[each(0..5)]
+  var deck = threaded(Reel { ..short_reel, play_ips })
   deck.run_for(:play, 1)
   start = deck.position
   deck.run_for(:play, 8)
-  inches_in_8_seconds = match deck.reel.play_ips {
-    :ips_1_7_8 => 15
-    :ips_3_3_4 => 30
-    :ips_7_1_2 => 60
-    :ips_15 => 120
-    :ips_30 => 240
-  }
-
   expect deck.position - start == inches_in_8_seconds * 25_400
 }
 

@@ -52,7 +52,11 @@ pub data Reel {
 
 pub Reel is Json
 
-pub fn Reel.length(self) -> Position { @length_mm * um_per_mm }
+pub fn Reel.length(self) -> Position {
+  claim result == @length_mm * 1000
+
+  @length_mm * um_per_mm
+}
 
 pub fn Reel.play_speed(self) -> Speed {
   // Nothing is lost to rounding.

@@ -31,6 +31,11 @@ pub fn State.loaded(self) -> read Transport { @deck else fail Refusal.no_reel }
 fn State.is_at_rest(self) -> Bool { @deck?.is_at_rest() else true }
 
 pub fn State.load(edit self, reel: Reel) {
+  // The deck guards just the reel that was described, and never swaps one that's already on it.
+  claim if succeeds {
+    old @deck is none and @deck is some(deck) and deck.reel == reel
+  }
+
   if @deck is not none { fail Refusal.already_loaded }
   @deck = Transport.threaded(reel) else fail Refusal.too_heavy
 }

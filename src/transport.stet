@@ -73,6 +73,10 @@ pub fn Transport.threaded(reel: Reel) -> Transport? {
     deck.reel == reel and deck.position == 0 and deck.is_at_rest()
   }
 
+  claim if result is some(deck) {
+    every point in 0..reel.length() { deck.wear.sure_passes(point, 0) == 0 }
+  }
+
   braking = try Braking.of(tension.safe_acceleration(reel, reel.whole_tape()))
   Transport {
     reel,

@@ -69,5 +69,4 @@ pub proof fn safe_acceleration_is_safe(
 
   dragged = pack.mass(reel, if acceleration > 0 { length - position } else { position })
   prove dragged <= heavier_reel(reel, span)
-  prove dragged * acceleration.abs() <= safe_acceleration(reel, span) * heavier_reel(reel, span)
 }

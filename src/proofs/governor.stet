@@ -43,7 +43,6 @@ pub proof fn braking_is_enough(
   claim 0 <= to <= reel.length() and allows(reel, Span.at(to), direction, braking, speed - braking)
   claim keeps_limits(reel, from, to)
 
-  zone_is_obeyed(end_zone(reel, direction), from, direction, braking, speed)
   zone_can_be_braked_for(end_zone(reel, direction), from, to, direction, braking, speed)
   prove every stretch in reel.fragile {
     is_obeyed(fragile_zone(stretch), from, to)
@@ -130,8 +129,6 @@ proof fn more_room_is_no_slower(limit: Speed, less: Position, more: Position, br
   claim approach_speed(limit, less, braking) <= approach_speed(limit, more, braking)
 
   mul_monotonic(less, more, braking)
-  approach_is_exact(limit, less, braking, approach_speed(limit, less, braking))
-  approach_is_exact(limit, more, braking, approach_speed(limit, less, braking))
 }
 
 proof fn approach_can_go_on(limit: Speed, gap: Position, braking: Braking, speed: Speed) {
@@ -140,10 +137,6 @@ proof fn approach_can_go_on(limit: Speed, gap: Position, braking: Braking, speed
   claim speed < gap and speed - braking <= approach_speed(limit, gap - speed, braking)
 
   approach_is_exact(limit, gap, braking, speed)
-  prove speed < gap
-  if speed > braking {
-    approach_is_exact(limit, gap - speed, braking, speed - braking)
-  }
 }
 
 proof fn approach_is_exact(limit: Speed, gap: Position, braking: Braking, speed: Speed) {

@@ -22,3 +22,24 @@ These are about where the tape really is, and not about where the deck believes 
 5. The tape never runs off either reel.
 6. The tape is always where the deck says it is, to within the uncertainty that the deck reports.
 7. No pass over the heads goes uncounted.
+
+## Other rules that a user would notice
+- A mark includes both of its ends. Marks may overlap and come in any order, and the lowest limit
+  wins.
+- A description with an unknown field, or with a mark past the end of the tape, is refused.
+- The take-up reel is of the same kind as the loaded one.
+- Steady tension is a third of the reel's limit. The speed changes by at most 2 m/s², and less where
+  the reels are heavy. A reel that couldn't be braked at even 1/64 m/s² is refused as `too_heavy`.
+- Braking takes time, even for `stop`. A cue that's too near to brake for is overshot, and then
+  approached from the other side.
+- Every stop and every reversal is followed by 200 ms of settling. A locate counts as a wind.
+- The deck slows, mutes and stops for wherever the tape might be. So it does each a little early,
+  by up to twice its uncertainty, and may stop just short of an end.
+- An order with nowhere to go, such as `play` at the end, gets `ok` and ends at once.
+- Pausing and carrying on in the same direction isn't another pass. Reversing is.
+- A reel can be unloaded anywhere along its tape, and its pass counts go with it.
+- The tape carries on when its caller disconnects. A connection that's silent for 60 s is closed,
+  unless it's in a `wait`.
+- `wait` counts real seconds, whatever the speedup, and follows the deck and not one caller's order.
+  Later lines on that connection aren't read until it ends.
+- If the machine can't keep up with `--speedup`, the deck runs as fast as it can, and skips no tick.

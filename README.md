@@ -1,3 +1,108 @@
 # Archive Tape Transport
 
-A simulated reel-to-reel deck, driven over TCP. SPEC.md says what it's for.
+A simulated reel-to-reel deck, for trying an archive's transfer software before it meets the only
+copy of a recording. Callers load a described reel over TCP, and play, wind or locate. The deck
+models the size and inertia of both reels, corrects its slipping counter from their speeds, slows
+for fragile stretches and splices, and mutes restricted passages.
+
+    stet build
+    tmp/main --listen 127.0.0.1:9000 --speedup 10
+
+`--speedup` runs the deck from 1 (the default) to 1000 times faster than real time. All callers
+share the one deck. There's no sign-in and nothing is saved, so listen only where you trust them.
+
+Send these lines to that port, for example with `nc 127.0.0.1 9000`:
+
+    load {"length_mm":360000,"fragile":[{"from_mm":20000,"to_mm":22000,"max_speed_mm_s":100}],"splices_mm":[50000],"restricted":[{"from_mm":90000,"to_mm":120000}]}
+    locate 100000
+    wait
+    passes
+
+The last two replies show that the tape is at its cue, though the counter has lost over a metre:
+
+    ok {"mode":"stopped","order":"stop","position_mm":99999.999,"uncertainty_mm":0.071,"true_position_mm":99999.970,"counter_mm":98331.801,"speed_mm_s":0.000,"tension_mn":500,"muted":true,"supply":{"diameter_mm":171.895,"inertia_g_cm2":26145,"rpm":0.000},"take_up":{"diameter_mm":139.148,"inertia_g_cm2":21797,"rpm":0.000}}
+    ok [{"from_mm":0,"to_mm":100000,"passes":1},{"from_mm":100000,"to_mm":360000,"passes":0}]
+
+## Commands
+Each is one line, of at most 256 KiB, and gets one line back: `ok`, `ok JSON` or
+`error CODE message`. Positions are millimetres from the start of the tape.
+
+| Command | What it does |
+|-|-|
+| `load JSON` | Threads a reel, at its start |
+| `unload` | Takes the reel off, if the deck is at rest |
+| `play` | Plays forward, to the end |
+| `wind forward`, `wind back` | Winds to that end at 5000 mm/s, or slower as in `wind back 250` |
+| `locate MM` | Winds to a cue, and stops |
+| `stop` | Brakes |
+| `wait`, `wait SECONDS` | Replies with the status once the deck is at rest. The default and the most is 3600 |
+| `status` | Reports the fields below |
+| `passes` | Reports how often each metre has passed the heads, joining neighbours with equal counts |
+| `describe` | Reports the reel's description, with its defaults filled in |
+
+`play`, `wind`, `locate` and `stop` reply at once, and replace the order before them.
+
+The error codes are `no_reel`, `already_loaded`, `moving`, `past_end`, `too_heavy`, `timed_out` and
+`bad_argument`. After `unknown_command`, `too_long` or `full`, the connection is closed.
+
+### Describing a reel
+| Field | Range | Default |
+|-|-|-|
+| `length_mm` | 1 to 5,000,000 | required |
+| `thickness_um` | 10 to 100 | 50 |
+| `width_um` | 3000 to 51,000 | 6350 |
+| `hub_diameter_mm` | 30 to 150 | 114 |
+| `empty_inertia_g_cm2` | 100 to 100,000 | 20,000 |
+| `max_tension_mn` | 100 to 20,000 | 1500 |
+| `play_ips` | 1.875, 3.75, 7.5, 15 or 30 inches a second | 7.5 |
+| `fragile` | up to 1000 of `{"from_mm", "to_mm", "max_speed_mm_s"}` | none |
+| `splices_mm` | up to 1000 positions | none |
+| `splice_speed_mm_s` | 1 to 5000, as is any speed limit | 400 |
+| `restricted` | up to 1000 of `{"from_mm", "to_mm"}` | none |
+
+### The status
+| Field | Meaning |
+|-|-|
+| `mode` | `stopped`, `playing`, `winding`, or `settling` just after a stop |
+| `order` | `play`, `wind` or `locate` until that's done, and otherwise `stop` |
+| `position_mm`, `uncertainty_mm` | Where the deck has worked out that the tape is, and the most that it can be off by |
+| `true_position_mm` | Where the simulated tape really is, for checking your software. The deck doesn't steer by it |
+| `counter_mm` | The uncorrected counter |
+| `speed_mm_s` | Negative when winding back |
+| `tension_mn` | In millinewtons |
+| `muted` | False only while tape is being played and heard |
+| `supply`, `take_up` | Each reel's `diameter_mm`, `inertia_g_cm2` and `rpm` |
+
+## What's proved
+These hold at every 8 ms tick, for any reel that loads and any orders at any time. They're about the
+true position, although the deck steers by its estimate.
+
+- Between winding and play, the tape always stops and stands still for 200 ms. While it plays, it
+  only goes forward, and no faster than the play speed.
+- No fragile stretch is touched above its speed limit, in either direction. Nor is the tape within
+  50 mm of a splice.
+- No part of a restricted passage is heard, and nor is a wind. Moving tape in play is muted only
+  where the deck's estimate touches such a passage.
+- The modelled tension never goes over the reel's limit.
+- The tape never runs off either reel.
+- The true position is within the reported uncertainty of the reported position.
+- The count that's kept for a stretch is never less than the passes of any point in it.
+
+## What's only tested
+- That the deck gets its work done: play holds its speed, winds reach the ends, and a locate ends at
+  its cue, within half a millimetre on a standard reel.
+- That the uncertainty is small, and that pass counts aren't higher than they should be.
+- That the reels' sizes and inertias match the textbook formulas, and tension matches worked cases.
+- Reading commands and descriptions, writing replies, joining pass counts into ranges, keeping time
+  with the clock, and callers who act at once.
+
+The model is simple. The motors hold exactly the speed that's asked, the tape doesn't stretch, the
+counter slips by at most 2%, and the tachometers' only error is rounding. The proofs are about that
+model, and not about a real deck.
+
+## The source
+- src/transport.stet is the deck, one tick at a time, and has the main claims.
+- reel.stet and units.stet describe the tape. pack.stet, tension.stet and sensors.stet are its
+  physics.
+- estimate.stet finds the position, governor.stet limits the speed, and wear.stet counts passes.
+- main.stet, talk.stet, protocol.stet, report.stet, state.stet and metronome.stet are the server.

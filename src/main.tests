@@ -158,6 +158,21 @@ test "a wind carries on after its caller leaves, and the reel stays on till it s
   })
 }
 
+test "a caller sees a wind settle for 200 ms before play begins" with scenarios {
+  with_server(() => {
+    expect ask("a", load_plain + "\nwind forward 1") == "ok\nok"
+
+    // This wind stops in one tick. Each reply takes the test 100 ms to read.
+    expect ask("a", "play") == "ok"
+    at_100_ms = status()
+    at_200_ms = status()
+    at_300_ms = status()
+    expect at_100_ms.mode == "settling" and at_100_ms.order == "play" and at_100_ms.muted
+    expect at_200_ms.true_position_mm == at_100_ms.true_position_mm and at_200_ms.muted
+    expect at_300_ms.mode == "playing" and not at_300_ms.muted
+  })
+}
+
 test "a bad wind is refused" with scenarios {
   with_server(() => {
     expect ask("a", load_plain) == "ok"

@@ -2,6 +2,9 @@
 //
 // `position` is where the tape really is. It only feeds the physics, and every decision is made
 // from `estimate`.
+//
+// The claims spell their limits out, and don't name the code's constants, so that changing a
+// constant can't change a rule. A tick is 8 ms, or 125 to the second.
 must only panic explicitly
 
 import ./estimate { Truth }
@@ -103,12 +106,12 @@ pub fn Transport.tick(edit self) {
   claim governor.keeps_limits(@reel, old @position, @position)
 
   // **A change from winding to play goes through a full stop.** Play only begins from `stopped`,
-  // which only follows a whole spell of settling. So does every other start, and every reversal.
+  // which only follows 200 ms of settling. So does every other start, and every reversal.
   claim match old @mode {
     :stopped => @speed == 0 and @mode is not :settling(_)
     :settling(left) => @mode == if left > 1 { Mode.settling(left - 1) } else { Mode.stopped }
-    :playing | :winding => @mode
-      == if @speed > 0 { old @mode } else { Mode.settling(settling_ticks) }
+    :playing | :winding if @speed > 0 => @mode == old @mode
+    :playing | :winding => @mode is :settling(ticks) and ticks * 8 == 200
   }
 
   claim if old @mode is not :stopped { @direction == old @direction }
@@ -123,8 +126,8 @@ pub fn Transport.tick(edit self) {
   // **No pass goes uncounted.**
   claim @wear.has_counted(old @wear, old @position, @position)
 
-  // The reported tension is what this change of speed causes.
-  claim (@speed - old @speed).abs() <= tension.max_acceleration
+  // The speed changes by at most 2 m/s², and the reported tension is what that change causes.
+  claim (@speed - old @speed).abs() * 125 * 125 <= 2_000_000
     and @tension_mn
       == tension.at(@reel, old @position, signed_change(@direction, old @speed, @speed))
 

@@ -48,7 +48,7 @@ test "an order with nowhere to go ends at once" {
   expect deck.is_at_rest() and deck.position == 0
 }
 
-test "play after a wind waits for the tape to stop and settle" {
+test "play after a wind waits for the tape to stop, and to settle for 200 ms" {
   var deck = threaded(short_reel)
   deck.run_for(:wind(:forward, max_speed), 8)
   deck.run_for(:wind(each(Direction.all), each(1524, max_speed)), 6)
@@ -61,7 +61,8 @@ test "play after a wind waits for the tape to stop and settle" {
     deck.tick()
   }
 
-  expect ticks_still == settling_ticks + 1
+  // It takes one more tick of 8 ms to engage play.
+  expect ticks_still * 8 == 200 + 8
 }
 
 test "tension rises while the speed changes, and falls back" {

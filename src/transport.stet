@@ -1,11 +1,13 @@
 // The deck with a reel on it, one tick at a time. Nothing here waits or reads a clock.
 //
 // `position` is where the tape really is. It only feeds the physics, and every decision is made
-// from `estimate`.
+// from `estimate`, as proofs/transport.stet shows.
 //
 // The claims spell their limits out, and don't name the code's constants, so that changing a
 // constant can't change a rule. A tick is 8 ms, or 125 to the second.
 must only panic explicitly
+
+part proofs/transport
 
 import ./estimate { Truth }
 import ./governor { Braking }

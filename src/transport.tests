@@ -129,6 +129,20 @@ test "a locate stops within half a millimetre of its cue, from either side" {
   }
 }
 
+test "a locate goes by where the deck believes the tape is" {
+  // The tape is really 5 mm short of the estimate's middle.
+  estimate = Span { low: 30_000_000, high: 30_020_000 }
+  unsure = Transport { ..threaded(short_reel), position: 30_005_000, estimate }
+
+  var deck = copy unsure
+  deck.finish(:locate(30_010_000), _ => {})
+  expect deck.position == unsure.position
+
+  deck.give(:locate(unsure.position))
+  deck.tick()
+  expect deck.mode is :winding and deck.direction is :back
+}
+
 test "a cue that's too near to brake for is overshot, and then reached" {
   var deck = threaded(short_reel), furthest = 0
   deck.run_for(:wind(:forward, max_speed), 5)

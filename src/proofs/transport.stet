@@ -1,0 +1,34 @@
+// Rules about the deck that take more than one call to state. Nothing runs these functions.
+part of transport
+
+// **The deck doesn't steer by the true position.** Take two decks that know the same things,
+// wherever their tapes really are. They drive their tapes alike in the next tick. If their sensors
+// then read alike, they still know the same things, and so they also mute alike.
+pub fn steers_by_its_sensors(edit one: Transport, edit other: Transport) -> ProofOnly<Bool> {
+  proved require knows_the_same(one, other)
+  claim result
+
+  one.tick()
+  other.tick()
+  proof_only(
+    drives_the_same(one, other) and if one.readings == other.readings { knows_the_same(one, other) }
+  )
+}
+
+spec fn drives_the_same(one: Transport, other: Transport) -> Bool {
+  one.order == other.order
+    and one.mode == other.mode
+    and one.direction == other.direction
+    and one.speed == other.speed
+}
+
+// This leaves out `position`, and the tension and wear, which would give it away.
+spec fn knows_the_same(one: Transport, other: Transport) -> Bool {
+  drives_the_same(one, other)
+    and identical(one.reel, other.reel)
+    and one.braking == other.braking
+    and one.readings == other.readings
+    and one.counter == other.counter
+    and one.estimate == other.estimate
+    and one.is_audible == other.is_audible
+}

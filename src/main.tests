@@ -261,6 +261,22 @@ test "passes are reported for the whole tape, and start again with each load" wi
   })
 }
 
+test "a much worn stretch is reported with every one of its passes" with scenarios {
+  with_speedup(100, () => {
+    expect ask("a", `load {"length_mm":3000}`) == "ok"
+    for _ in 0..150 {
+      for cue in [1600, 1400] {
+        expect ask("a", "locate {cue}") == "ok"
+        expect status_in(ask_patiently("a", "wait")).mode == "stopped"
+      }
+    }
+
+    expect ask("b", "passes")
+      == `ok [{"from_mm":0,"to_mm":1000,"passes":1},{"from_mm":1000,"to_mm":2000,"passes":300},`
+        + `{"from_mm":2000,"to_mm":3000,"passes":0}]`
+  })
+}
+
 test "a shutdown doesn't wait for a caller, or for the tape" with scenarios {
   with_server(() => {
     expect ask("a", load_plain) == "ok"

@@ -78,11 +78,16 @@ pub data Passes { from_mm: Int, to_mm: Int, passes: Int }
 
 pub Passes is Json
 
-// Covers the whole tape, in order.
 pub fn passes(deck: Transport) -> List<Passes> {
+  // **Every metre is reported, with just the count that's kept for it.**
+  claim covers(result, deck.reel.length_mm) and gives_counts(result, deck.wear.passes)
+
   stretch_mm = stretch_length / um_per_mm
   var ranges = List<Passes>()
   for stretch, count in deck.wear.passes {
+    invariant covers(ranges, min(stretch * 1000, deck.reel.length_mm))
+    invariant gives_counts(ranges, deck.wear.passes)
+
     to_mm = min((stretch + 1) * stretch_mm, deck.reel.length_mm)
     if edit ranges.last() is some(range) and range.passes == count {
       range.to_mm = to_mm
@@ -92,4 +97,21 @@ pub fn passes(deck: Transport) -> List<Passes> {
   }
 
   ranges
+}
+
+// Whether the ranges run in order from the start of the tape to `end_mm`, with no gap or overlap,
+// and with no two neighbours that could be joined.
+spec fn covers(ranges: [Passes], end_mm: Int) -> Bool {
+  (ranges.first()?.from_mm else 0) == 0
+    and (ranges.last()?.to_mm else 0) == end_mm
+    and (every range in ranges { 0 <= range.from_mm < range.to_mm <= end_mm })
+    and every i in 1..ranges.size {
+      ranges[i].from_mm == ranges[i - 1].to_mm and ranges[i].passes != ranges[i - 1].passes
+    }
+}
+
+spec fn gives_counts(ranges: [Passes], per_metre: [Size]) -> Bool {
+  every range in ranges {
+    every mm in range.from_mm..range.to_mm { per_metre.get(mm / 1000) == range.passes }
+  }
 }

@@ -2,6 +2,7 @@
 must only panic explicitly
 
 import json { Json }
+import ./history
 import ./pack
 import ./reel { Reel }
 import ./sensors { Spin }
@@ -81,6 +82,13 @@ pub Passes is Json
 pub fn passes(deck: Transport) -> List<Passes> {
   // **Every metre is reported, with just the count that's kept for it.**
   claim covers(result, deck.reel.length_mm) and gives_counts(result, deck.wear.passes)
+
+  // **No point of the tape has passed the heads more often than callers are told.**
+  claim every range in result {
+    every point in range.from_mm * 1000..range.to_mm * 1000 {
+      range.passes >= history.passes_of(deck.moves, point)
+    }
+  }
 
   stretch_mm = stretch_length / um_per_mm
   var ranges = List<Passes>()

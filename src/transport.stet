@@ -11,6 +11,7 @@ part proofs/transport
 
 import ./estimate { Truth }
 import ./governor { Braking }
+import ./history { Move }
 import ./reel { Reel }
 import ./sensors { Readings }
 import ./tension { Acceleration }
@@ -46,7 +47,21 @@ pub type Transport {
   pub readonly estimate: Span = Span { low: 0, high: 0 },
   pub readonly is_audible: Bool = false,  // whether the tape that passed in the last tick was heard
   pub readonly wear: Wear,
+  pub readonly moves: ProofOnly<List<Move>> = proof_only([]),
 }
+  // Whatever method is added, the tape can't move without that being recorded, and the record is
+  // never rewritten. So the rules about `moves` hold from the load onward.
+  claim history.leads_to(@moves, @position)
+  claim every pub method { (old @moves).is_prefix_of(@moves) and @reel == old @reel }
+
+  // **No fragile stretch or splice has ever been crossed above its limit.**
+  claim every move in @moves { governor.keeps_limits(@reel, move.from, move.to) }
+
+  // **No pass has ever gone uncounted.**
+  claim every point in 0..@reel.length() {
+    @wear.sure_passes(point, @position) >= history.passes_of(@moves, point)
+  }
+
   // **The tape never runs off either reel, and it's where the deck says it is.**
   claim @estimate.has(@position) and @estimate.high <= @reel.length()
 
@@ -103,6 +118,7 @@ pub fn Transport.give(edit self, order: Order) {
 pub fn Transport.tick(edit self) {
   // The tape moves by just its speed, on the same reel.
   claim @position == old @position + @direction.signed(@speed) and @reel == old @reel
+  claim @moves == old @moves + [Move { from: old @position, to: @position }]
 
   // **No fragile stretch or splice is crossed above its limit, in either direction.**
   claim governor.keeps_limits(@reel, old @position, @position)
@@ -171,8 +187,8 @@ fn Transport.allowed_speed(self, demand: Demand) -> Speed {
 fn Transport.engage(edit self) {
   proved require @mode is :stopped
 
+  @stand_still()
   demand = @demand()
-  @tension_mn = tension.at_steady_speed(@reel)
   if @allowed_speed(demand) == 0 {
     @order = :stop
     return
@@ -185,8 +201,13 @@ fn Transport.engage(edit self) {
 fn Transport.settle(edit self, ticks_left: Size) {
   proved require @mode is :settling(_)
 
-  @tension_mn = tension.at_steady_speed(@reel)
+  @stand_still()
   @mode = if ticks_left > 1 { :settling(ticks_left - 1) } else { :stopped }
+}
+
+fn Transport.stand_still(edit self) {
+  @tension_mn = tension.at_steady_speed(@reel)
+  @moves = proof_only(@moves + [Move { from: @position, to: @position }])
 }
 
 // Moves toward the allowed speed, or toward a stop if the order needs another mode or direction.
@@ -235,8 +256,10 @@ fn Transport.roll(edit self, speed: Speed) {
   proof governor.braking_is_enough(@reel, @position, @direction, @braking, speed)
   @tension_mn = tension.at(@reel, @position, signed_change(@direction, @speed, speed))
   @wear.record(@position, @direction, speed)
+  spec from = @position
   @speed = speed
   @position += @direction.signed(speed)
+  @moves = proof_only(@moves + [Move { from, to: @position }])
 
   @readings = sensors.measure(@reel, @position, speed)
   @counter = @counter.checked_add(@direction.signed(@readings.counted))

@@ -2,7 +2,7 @@
 // Only proofs keep this record, so it takes no time or memory.
 
 // A tick in which the tape stands still is a move too.
-pub data Move { from: Int, to: Int }
+pub data Move { from: Int, to: Int, is_play: Bool }
 
 // Whether the moves join up, from the start of the tape to `position`.
 pub spec fn leads_to(moves: [Move], position: Int) -> Bool {
@@ -14,4 +14,24 @@ pub spec fn leads_to(moves: [Move], position: Int) -> Bool {
 // How often the micrometre of tape that begins at `point` has passed the heads.
 pub spec fn passes_of(moves: [Move], point: Int) -> Int {
   moves.count(move => min(move.from, move.to) <= point < max(move.from, move.to))
+}
+
+// Whether the tape has always stood still for 200 ms between winding and play, and before it
+// reversed. That is, any two movements with less than that between them are of the same kind.
+pub spec fn has_always_settled(moves: [Move]) -> Bool {
+  every later in 0..moves.size {
+    every earlier in 0..later {
+      if (later - earlier - 1) * 8 < 200 and not moves[later].is_still() {
+        moves[earlier].is_still_or_like(moves[later].is_play, moves[later].is_forward())
+      }
+    }
+  }
+}
+
+pub spec fn Move.is_still(self) -> Bool { @from == @to }
+
+spec fn Move.is_forward(self) -> Bool { @from < @to }
+
+pub spec fn Move.is_still_or_like(self, is_play: Bool, is_forward: Bool) -> Bool {
+  @is_still() or (@is_play == is_play and @is_forward() == is_forward)
 }

@@ -54,6 +54,9 @@ pub type Transport {
   claim history.leads_to(@moves, @position)
   claim every pub method { (old @moves).is_prefix_of(@moves) and @reel == old @reel }
 
+  // **The tape has never gone from winding to play without standing still for 200 ms.**
+  claim history.has_always_settled(@moves) and @fits_recent_moves()
+
   // **No fragile stretch or splice has ever been crossed above its limit.**
   claim every move in @moves { governor.keeps_limits(@reel, move.from, move.to) }
 
@@ -118,7 +121,8 @@ pub fn Transport.give(edit self, order: Order) {
 pub fn Transport.tick(edit self) {
   // The tape moves by just its speed, on the same reel.
   claim @position == old @position + @direction.signed(@speed) and @reel == old @reel
-  claim @moves == old @moves + [Move { from: old @position, to: @position }]
+  claim @moves
+    == old @moves + [Move { from: old @position, to: @position, is_play: old @mode is :playing }]
 
   // **No fragile stretch or splice is crossed above its limit, in either direction.**
   claim governor.keeps_limits(@reel, old @position, @position)
@@ -199,7 +203,7 @@ fn Transport.engage(edit self) {
 }
 
 fn Transport.settle(edit self, ticks_left: Size) {
-  proved require @mode is :settling(_)
+  proved require @mode == Mode.settling(ticks_left)
 
   @stand_still()
   @mode = if ticks_left > 1 { :settling(ticks_left - 1) } else { :stopped }
@@ -207,7 +211,7 @@ fn Transport.settle(edit self, ticks_left: Size) {
 
 fn Transport.stand_still(edit self) {
   @tension_mn = tension.at_steady_speed(@reel)
-  @moves = proof_only(@moves + [Move { from: @position, to: @position }])
+  @moves = proof_only(@moves + [Move { from: @position, to: @position, is_play: false }])
 }
 
 // Moves toward the allowed speed, or toward a stop if the order needs another mode or direction.
@@ -259,7 +263,7 @@ fn Transport.roll(edit self, speed: Speed) {
   spec from = @position
   @speed = speed
   @position += @direction.signed(speed)
-  @moves = proof_only(@moves + [Move { from, to: @position }])
+  @moves = proof_only(@moves + [Move { from, to: @position, is_play: @mode is :playing }])
 
   @readings = sensors.measure(@reel, @position, speed)
   @counter = @counter.checked_add(@direction.signed(@readings.counted))

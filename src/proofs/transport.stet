@@ -1,4 +1,5 @@
-// Rules about the deck that take more than one call to state. Nothing runs these functions.
+// The rule about steering, which takes two decks to state, and the reason that the tape settles.
+// Nothing runs these functions.
 part of transport
 
 // **The deck doesn't steer by the true position.** Take two decks that know the same things,
@@ -31,4 +32,15 @@ spec fn knows_the_same(one: Transport, other: Transport) -> Bool {
     and one.counter == other.counter
     and one.estimate == other.estimate
     and one.is_audible == other.is_audible
+}
+
+// Why the tape always settles: what each mode implies about the moves of the last 200 ms.
+spec fn Transport.fits_recent_moves(self) -> Bool {
+  every i in max(@moves.size - settling_ticks, 0)..@moves.size {
+    match @mode {
+      :stopped => @moves[i].is_still()
+      :settling(left) => i < @moves.size - settling_ticks + left or @moves[i].is_still()
+      :playing | :winding => @moves[i].is_still_or_like(@mode is :playing, @direction is :forward)
+    }
+  }
 }

@@ -36,6 +36,18 @@ pub fn status(deck: Transport) -> Status {
   claim result.true_position_mm.units == deck.position
   claim (result.position_mm.units - deck.position).abs() <= result.uncertainty_mm.units
 
+  // What it says comes from the estimate, and not from the true position, and isn't padded.
+  claim result.position_mm.units == (deck.estimate.low + deck.estimate.high) / 2
+  claim result.position_mm.units + result.uncertainty_mm.units == deck.estimate.high
+
+  // **Callers only hear tape that's being played, and never a restricted part of it.**
+  claim if not result.muted {
+    result.mode == "playing" and result.speed_mm_s > 0 and every passage in deck.reel.restricted {
+      not (passage.from_mm * 1000 <= result.true_position_mm.units <= passage.to_mm * 1000)
+    }
+  }
+
+  claim result.counter_mm.units == deck.counter
   claim result.speed_mm_s.units == deck.direction.signed(deck.speed) * 125
   claim result.tension_mn == deck.tension_mn
   claim result.muted == not deck.is_audible

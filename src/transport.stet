@@ -78,7 +78,7 @@ pub type Transport {
 
   // **Nothing restricted is heard,** even for part of a tick, and nor is a wind.
   claim if @is_audible {
-    @mode is :playing and every passage in @reel.restricted {
+    @mode is :playing and @speed > 0 and every passage in @reel.restricted {
       @position < passage.from_mm * 1000 or passage.to_mm * 1000 < @position - @speed
     }
   }

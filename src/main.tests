@@ -158,6 +158,32 @@ test "a wind carries on after its caller leaves, and the reel stays on till it s
   })
 }
 
+test "a reel can't be unloaded while it's settling" with scenarios {
+  with_server(() => {
+    expect ask("a", load_plain + "\nwind forward 1") == "ok\nok"
+    expect ask("a", "stop") == "ok"
+    expect ask("a", "unload") == "error moving stop the tape first"
+    wait(200ms)
+    expect ask("a", "unload") == "ok"
+  })
+}
+
+test "if callers start the tape and unload it at once, just one of the two happens" with scenarios {
+  with_server(() => {
+    expect ask("a", load_plain) == "ok"
+    lines = ["play", "unload", "wind forward"]
+    replies = simulate(only: [], () => tasks.map_index(3, i => ask("caller-{i}", lines[i])))
+    no_reel = "error no_reel no reel is loaded"
+    if replies[1] == "ok" {
+      expect replies[0] == no_reel and replies[2] == no_reel and ask("a", "status") == no_reel
+    } else {
+      expect replies == ["ok", "error moving stop the tape first", "ok"]
+      wait(1s)  // If the second order replaced the first, the deck settles in between.
+      expect status().speed_mm_s > 0
+    }
+  })
+}
+
 test "a caller sees a wind settle for 200 ms before play begins" with scenarios {
   with_server(() => {
     expect ask("a", load_plain + "\nwind forward 1") == "ok\nok"

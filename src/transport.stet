@@ -93,7 +93,7 @@ pub type Transport {
 pub fn Transport.threaded(reel: Reel) -> Transport? {
   claim (result is none) == (tension.safe_acceleration(reel, reel.whole_tape()) == 0)
   claim if result is some(deck) {
-    deck.reel == reel and deck.position == 0 and deck.is_at_rest()
+    deck.reel == reel and deck.position == 0 and deck.is_at_rest() and deck.moves.is_empty()
   }
 
   claim if result is some(deck) {

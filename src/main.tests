@@ -3,7 +3,7 @@
 import json
 import tasks
 import server/scenarios { checkpoint, send_sigterm, wait, write_bytes, write_bytes_until }
-import ./report { Status }
+import ./report { Status, Thousandths }
 
 fn with_server(scenario: fn()) { with_speedup(1, scenario) }
 
@@ -38,6 +38,23 @@ test "callers share one deck, which holds one reel at a time" with scenarios {
     expect ask("b", load_plain) == "error already_loaded unload the current reel first"
     expect ask("b", "unload") == "ok"
     expect ask("a", "unload") == "error no_reel no reel is loaded"
+  })
+}
+
+test "a description comes back whole, and the defaults are those in README.md" with scenarios {
+  with_server(() => {
+    full = `{"length_mm":9000,"thickness_um":35,"width_um":12700,"hub_diameter_mm":60,`
+      + `"empty_inertia_g_cm2":900,"max_tension_mn":800,"play_ips":1.875,"fragile":[`
+      + `{"from_mm":7,"to_mm":8,"max_speed_mm_s":9},{"from_mm":1,"to_mm":7,"max_speed_mm_s":2}],`
+      + `"splices_mm":[5,3,5],"splice_speed_mm_s":70,`
+      + `"restricted":[{"from_mm":9000,"to_mm":9000},{"from_mm":0,"to_mm":4}]}`
+    expect ask("a", "load {full}\ndescribe\nunload") == "ok\nok {full}\nok"
+
+    expect ask("a", load_plain) == "ok"
+    expect ask("a", "describe")
+      == `ok {"length_mm":100000,"thickness_um":50,"width_um":6350,"hub_diameter_mm":114,`
+        + `"empty_inertia_g_cm2":20000,"max_tension_mn":1500,"play_ips":7.500,"fragile":[],`
+        + `"splices_mm":[],"splice_speed_mm_s":400,"restricted":[]}`
   })
 }
 
@@ -77,6 +94,8 @@ test "marks that aren't on the tape are refused, and so is a misspelled field" w
       `"fragile":[{"from_mm":1,"to_mm":2,"max_speed_mm_s":0}]`,
       `"fragile":[{"from_mm":1,"to_mm":2}]`,
       `"fragil":[]`,
+      `"restricted":[{"from_mm":1,"to_mm":2,"too_mm":8}]`,
+      `"restricted":[{"from_mm":1,"to_mm":8,"to_mm":2}]`,
       `"restricted":[{"from_mm":5,"to_mm":4}]`,
       `"restricted":[{"from_mm":5,"to_mm":10}]`,
       `"fragile":null`,
@@ -267,6 +286,26 @@ test "play from a cue inside a restricted passage is muted until the passage end
     expect status().mode == "playing" and status().muted
     wait(6s)
     expect status().mode == "playing" and not status().muted
+  })
+}
+
+test "the marks that a caller sends hold the tape back, in both directions" with scenarios {
+  with_server(() => {
+    reel = `{"length_mm":12000,"fragile":[{"from_mm":3000,"to_mm":3200,"max_speed_mm_s":100}],`
+      + `"splices_mm":[9000],"splice_speed_mm_s":60}`
+    expect ask("a", "load {reel}") == "ok"
+    for (order, sign) in [("locate 11000", 1), ("wind back", -1)] {
+      expect ask("a", order) == "ok"
+      var on_fragile = List<Thousandths>(), on_splice = List<Thousandths>()
+      loop {
+        now = status()
+        if now.order == "stop" { break }
+        if 3000 <= now.true_position_mm <= 3200 { on_fragile.push_unique(now.speed_mm_s * sign) }
+        if 8950 <= now.true_position_mm <= 9050 { on_splice.push_unique(now.speed_mm_s * sign) }
+      }
+
+      expect on_fragile == [100] and on_splice == [60]
+    }
   })
 }
 

@@ -127,6 +127,37 @@ test "a line that isn't a command closes the connection" with scenarios {
   })
 }
 
+test "a line that's cut off by a disconnect isn't carried out" with scenarios {
+  with_server(() => {
+    expect ask("a", load_plain) == "ok"
+    _ = write_bytes("a", "wind forward", 1s)  // The rest would have been a safe speed.
+    scenarios.close("a")
+    wait(1s)
+    expect status().order == "stop" and status().true_position_mm == 0
+  })
+}
+
+test "a line may have 256 KiB, and a longer one closes the connection" with scenarios {
+  with_server(() => {
+    expect ask("a", load_plain.pad_end(262_144)) == "ok"
+    reply = write_bytes("a", "play".pad_end(262_145) + "\n", 1s)
+    expect reply.bytes() == "error too_long a line may have at most 262144 bytes\n"
+    expect reply.is_closed() and status().order == "stop"
+  })
+}
+
+test "a connection that's silent for 60 s is closed, unless it's in a wait" with scenarios {
+  with_server(() => {
+    expect ask("waiting", load_plain + "\nplay\nwait") == "ok\nok"
+    expect ask("silent", "play") == "ok"
+    expect not write_bytes("silent", "", 59s).is_closed()
+    expect write_bytes("silent", "", 2s).is_closed()
+
+    expect ask("operator", "stop") == "ok"
+    expect status_in(write_bytes("waiting", "", 1s).bytes().utf8_lossy()).mode == "stopped"
+  })
+}
+
 test "a new reel is at its start, and at rest" with scenarios {
   with_server(() => {
     for command in ["status", "passes", "play", "stop", "wind back", "locate 0", "wait"] {
@@ -242,14 +273,24 @@ test "a locate corrects for the slipping counter, and wait reports the arrival" 
   })
 }
 
-test "a wait gives up on time, and the tape plays on" with scenarios {
-  with_server(() => {
+test "a wait gives up on time, whatever the speedup, and the tape plays on" with scenarios {
+  with_speedup(each(1, 20), () => {
     expect ask("a", load_plain) == "ok"
     expect ask("a", "play\nwait 3") == "ok"  // The first reply isn't held back by the wait.
     started = checkpoint().at
     expect write_bytes("a", "", 5s).bytes() == "error timed_out the deck isn't at rest yet\n"
     expect 2900 <= checkpoint().at - started <= 3100
     expect status().mode == "playing"
+  })
+}
+
+test "the line after a wait isn't carried out until the deck is at rest" with scenarios {
+  with_server(() => {
+    expect ask("a", load_plain + "\nlocate 2000\nwait\nplay") == "ok\nok"
+    expect status().order == "locate"
+    (arrival, rest) = write_bytes("a", "", 10s).bytes().utf8_lossy().cut('\n')
+    expect 1999.5 <= status_in(arrival).true_position_mm <= 2000.5 and rest == "ok\n"
+    expect status().order == "play"
   })
 }
 

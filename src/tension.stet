@@ -21,6 +21,11 @@ pub fn at_steady_speed(reel: Reel) -> Int { reel.max_tension_mn / 3 }
 pub fn at(reel: Reel, position: Position, acceleration: Acceleration) -> Int {
   require position <= reel.length()
 
+  // Above a third of the limit, force is mass times acceleration. A millinewton is a thousand
+  // million milligram micrometres per second squared.
+  spec dragged = pack.mass(reel, if acceleration > 0 { reel.length() - position } else { position })
+  claim result == reel.max_tension_mn / 3 + dragged * acceleration.abs() * 125 * 125 / 1_000_000_000
+
   on_dragged_reel = if acceleration > 0 { reel.length() - position } else { position }
   drag = pack.mass(reel, on_dragged_reel) * acceleration.abs()
   at_steady_speed(reel) + drag / mass_times_acceleration_per_mn

@@ -46,3 +46,39 @@ test "a count is at least that of its most worn spot, and at most the number of 
   wear = worn_by(moves, start => exact[start / step] += 1)
   for spot, count in exact { expect count <= wear.passes[spot / 25] <= moves.size }
 }
+
+// Speeds that do and don't divide a stretch, so that runs end on its edges and beside them.
+type Pace = still | crawl | uneven | fast
+data Leg { direction: Direction, pace: Pace, ticks: Ticks }
+
+test "a stretch's count is just the number of runs that touched it" (legs: List<Leg>) {
+  var wear = Wear.new(3_000_000), position = 0
+
+  // The places where the tape started, reversed and ended.
+  var turns: List<Int> = [0], heading = Direction.forward
+  for leg in legs {
+    speed = [0, 1, 39_999, 40_000][Int(leg.pace)]
+    for _ in 0..leg.ticks {
+      next = position + leg.direction.signed(speed)
+      if next < 0 or next > 3_000_000 { break }
+      wear.record(position, leg.direction, speed)
+      if speed > 0 and leg.direction != heading {
+        turns.push(position)
+        heading = leg.direction
+      }
+
+      position = next
+    }
+  }
+
+  turns.push(position)
+  var expected: List<Size> = [0, 0, 0]
+  for i in 1..turns.size {
+    (low, high) = (min(turns[i - 1], turns[i]), max(turns[i - 1], turns[i]))
+    for metre in 0..3 {
+      if max(low, metre * 1_000_000) < min(high, (metre + 1) * 1_000_000) { expected[metre] += 1 }
+    }
+  }
+
+  expect wear.passes == expected
+}

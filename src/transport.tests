@@ -111,6 +111,12 @@ test "a wind slows for fragile stretches and splices, either way, and speeds up 
     == [5000, 100, 20, 100, 5000, 400, 400, 5000]
 }
 
+test "a splice is taken at the speed that its reel allows, and no slower" {
+  splice_speed_mm_s = each(10, 3000)
+  reel = Reel { ..short_reel, splices_mm: [30_000], splice_speed_mm_s }
+  expect speeds_at(reel, :wind(each(Direction.all), max_speed), [30_000]) == [splice_speed_mm_s]
+}
+
 test "play slows for a fragile stretch, but not for a splice that's rated above its speed" {
   reel = Reel {
     length_mm: 5000,
@@ -234,19 +240,37 @@ fn Make.order(self, request: Request) -> Order {
   }
 }
 
+// Returns the deck after each request has had its ticks, or none if the reel is too heavy.
+fn Make.after(self, requests: [(Request, Ticks)]) -> Transport? {
+  var deck = try Transport.threaded(@reel())
+  for (request, ticks) in requests {
+    deck.give(@order(request))
+    for _ in 0..ticks { deck.tick() }
+  }
+
+  deck
+}
+
 test "whatever came before, a locate comes to rest at its cue" (
   make: Make,
   requests: [(Request, Ticks); 6],
   cue: Percent,
 ) {
-  var deck = Transport.threaded(make.reel()) else return
-  for (request, ticks) in requests {
-    deck.give(make.order(request))
-    for _ in 0..ticks { deck.tick() }
-  }
-
+  var deck = make.after(requests) else return
   deck.finish(make.order(:locate(cue)), _ => {})
   miss = (deck.position - make.place(cue) * 1000).abs()
-  expect miss <= cue_tolerance + 2 * deck.estimate.reach()
+  expect miss <= 500 + 2 * deck.estimate.reach()
   expect deck.estimate.reach() <= 10_000
+}
+
+test "whatever came before, a play or a wind comes to rest at its end of the tape" (
+  make: Make,
+  requests: [(Request, Ticks); 6],
+  wind: Direction?,
+) {
+  var deck = make.after(requests) else return
+  order = if wind is some(direction) { Order.wind(direction, max_speed) } else { Order.play }
+  deck.finish(order, _ => {})
+  left = if wind == Direction.back { deck.position } else { make.length_mm * 1000 - deck.position }
+  expect left <= 2 * deck.estimate.reach() + 1 and deck.estimate.reach() <= 10_000
 }

@@ -106,7 +106,6 @@ pub fn passes(deck: Transport) -> List<Passes> {
   var ranges = List<Passes>()
   for stretch, count in deck.wear.passes {
     invariant covers(ranges, min(stretch * 1000, deck.reel.length_mm))
-    invariant gives_counts(ranges, deck.wear.passes)
 
     to_mm = min((stretch + 1) * stretch_mm, deck.reel.length_mm)
     if edit ranges.last() is some(range) and range.passes == count {

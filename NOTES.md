@@ -21,7 +21,8 @@ These are about where the tape really is, and not about where the deck believes 
 4. The tape is never pulled harder than its reel's description allows.
 5. The tape never runs off either reel.
 6. The tape is always where the deck says it is, to within the uncertainty that the deck reports.
-7. No pass over the heads goes uncounted.
+7. No pass over the heads goes uncounted, in the deck or in what callers are told.
+8. The deck steers and mutes by its sensors alone, and never by the true position.
 
 ## Other rules that a user would notice
 - A mark includes both of its ends. Marks may overlap and come in any order, and the lowest limit
@@ -30,6 +31,7 @@ These are about where the tape really is, and not about where the deck believes 
 - The take-up reel is of the same kind as the loaded one.
 - Steady tension is a third of the reel's limit. The speed changes by at most 2 m/s², and less where
   the reels are heavy. A reel that couldn't be braked at even 1/64 m/s² is refused as `too_heavy`.
+  That's judged cautiously, so a reel that could only just be braked may be refused too.
 - Braking takes time, even for `stop`. A cue that's too near to brake for is overshot, and then
   approached from the other side.
 - Every stop and every reversal is followed by 200 ms of settling. A locate counts as a wind.
@@ -39,7 +41,7 @@ These are about where the tape really is, and not about where the deck believes 
 - Pausing and carrying on in the same direction isn't another pass. Reversing is.
 - A reel can be unloaded anywhere along its tape, and its pass counts go with it.
 - The tape carries on when its caller disconnects. A connection that's silent for 60 s is closed,
-  unless it's in a `wait`.
+  unless it's in a `wait`. A line that's cut off by a disconnect isn't carried out.
 - `wait` counts real seconds, whatever the speedup, and follows the deck and not one caller's order.
   Later lines on that connection aren't read until it ends.
 - If the machine can't keep up with `--speedup`, the deck runs as fast as it can, and skips no tick.

@@ -75,33 +75,50 @@ The error codes are `no_reel`, `already_loaded`, `moving`, `past_end`, `too_heav
 
 ## What's proved
 These hold at every 8 ms tick, for any reel that loads and any orders at any time. They're about the
-true position, although the deck steers by its estimate.
+true position, and times are the deck's own, before any speedup.
 
-- Between winding and play, the tape always stops and stands still for 200 ms. While it plays, it
-  only goes forward, and no faster than the play speed.
+- Between winding and play, and before it reverses, the tape always stops and stands still for
+  200 ms. While it plays, it only goes forward, and no faster than the play speed.
 - No fragile stretch is touched above its speed limit, in either direction. Nor is the tape within
   50 mm of a splice.
 - No part of a restricted passage is heard, and nor is a wind. Moving tape in play is muted only
   where the deck's estimate touches such a passage.
-- The modelled tension never goes over the reel's limit.
+- The modelled tension never goes over the reel's limit. It's a third of that limit, plus the force
+  that changes the dragged reel's speed. The speed changes by at most 2 m/s².
 - The tape never runs off either reel.
-- The true position is within the reported uncertainty of the reported position.
-- The count that's kept for a stretch is never less than the passes of any point in it.
+- The true position is within the reported uncertainty of the reported position. Both are reported
+  straight from the deck's estimate.
+- The deck doesn't steer by the true position. Two decks with the same reel, orders and sensor
+  readings drive, estimate and mute alike, wherever their tapes really are.
+- `passes` covers the whole tape, and gives each metre the count that's kept for it. That's never
+  less than the number of times that any point in it has passed the heads since the load.
+- No command swaps a loaded reel or forgets its passes, and a reel only comes off when the deck is
+  at rest. Once a reel is on, every order is taken, except for a cue past its end.
+
+The proofs begin at a description or an order that has been read, and end at the values in a reply.
+Getting from a caller's line to the one, and from the other to the line of JSON, is only tested.
 
 ## What's only tested
-- That the deck gets its work done: play holds its speed, winds reach the ends, and a locate ends at
-  its cue, within half a millimetre on a standard reel.
+- That the deck gets its work done: play holds its speed, play and winds reach the ends, and a
+  locate ends at its cue, within half a millimetre on a standard reel.
 - That the uncertainty is small, and that pass counts aren't higher than they should be.
-- That the reels' sizes and inertias match the textbook formulas, and tension matches worked cases.
-- Reading commands and descriptions, writing replies, joining pass counts into ranges, keeping time
-  with the clock, and callers who act at once.
+- That the reels' sizes, inertias and rpm match the textbook formulas. The proofs about tension take
+  those inertias as given.
+- That ordinary reels load, and which ones are `too_heavy`.
+- That a description reaches the deck with all of its marks and defaults, and that a much worn
+  stretch's count reaches the caller.
+- Reading commands, writing replies, closing connections, keeping time with the clock, and callers
+  who act at once.
+
+A description's ranges, and that its marks are on the tape, are checked at run time as it's read.
 
 The model is simple. The motors hold exactly the speed that's asked, the tape doesn't stretch, the
 counter slips by at most 2%, and the tachometers' only error is rounding. The proofs are about that
 model, and not about a real deck.
 
 ## The source
-- src/transport.stet is the deck, one tick at a time, and has the main claims.
+- src/transport.stet is the deck, one tick at a time, and has the main claims. Some are about
+  history.stet's record of every move, which only proofs keep. The longer proofs are in src/proofs/.
 - reel.stet and units.stet describe the tape. pack.stet, tension.stet and sensors.stet are its
   physics.
 - estimate.stet finds the position, governor.stet limits the speed, and wear.stet counts passes.

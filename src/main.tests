@@ -294,6 +294,23 @@ test "the line after a wait isn't carried out until the deck is at rest" with sc
   })
 }
 
+test "a wait sees the deck stop, though another caller starts it again at once" with scenarios {
+  with_server(() => {
+    expect ask("script", load_plain + "\nlocate 5000\nwait\nplay") == "ok\nok"
+    arrival = status_in(ask_patiently("observer", "wait 30"))
+    expect arrival.mode == "stopped" and 4999.5 <= arrival.true_position_mm <= 5000.5
+    expect status().order == "play"
+  })
+}
+
+test "a wait reports its own reel, though another caller changes it at once" with scenarios {
+  with_server(() => {
+    expect ask("script", load_plain + "\nlocate 5000\nwait\nunload\n" + load_plain) == "ok\nok"
+    expect 4999.5 <= status_in(ask_patiently("observer", "wait 30")).true_position_mm <= 5000.5
+    expect status().true_position_mm == 0
+  })
+}
+
 test "a bad cue or wait is refused" with scenarios {
   with_server(() => {
     expect ask("a", load_plain) == "ok"

@@ -311,6 +311,40 @@ test "a wait reports its own reel, though another caller changes it at once" wit
   })
 }
 
+table Command | line: Str {
+  play        | "play"
+  stop        | "stop"
+  rewind      | "wind back"
+  locate      | "locate 1000"
+  wait        | "wait 1"
+  unload      | "unload"
+  load        | `load {"length_mm":9000}`
+}
+
+test "every open wait reports the same stop, whatever the callers do next" (
+  scripts: [[Command?; 4]; 3],
+  is_stopped_early: Bool,
+) with scenarios {
+  with_server(() => {
+    expect ask("operator", load_plain + "\nlocate 2000") == "ok\nok"
+    for caller, script in scripts {
+      lines = script.filter_map(step => step.map(command => "{command.line}\n"))
+      expect write_bytes("caller-{caller}", "wait 10\n" + lines.join(""), 100ms).bytes().is_empty()
+    }
+
+    if is_stopped_early { expect ask("operator", "stop") == "ok" }
+    answers = List.filled_by(3, caller => {
+      replies = write_bytes("caller-{caller}", "", 11s).bytes().utf8_lossy()
+      status_in(replies.cut('\n').0)
+    })
+
+    stop = answers[0]
+    expect answers.all(answer => answer == stop) and stop.mode == "stopped" and stop.order == "stop"
+    (least, most) = if is_stopped_early { (1, 1000) } else { (2000, 2000) }
+    expect least <= stop.true_position_mm.to_int(:half_even) <= most
+  })
+}
+
 test "a bad cue or wait is refused" with scenarios {
   with_server(() => {
     expect ask("a", load_plain) == "ok"

@@ -23,6 +23,7 @@ These are about where the tape really is, and not about where the deck believes 
 6. The tape is always where the deck says it is, to within the uncertainty that the deck reports.
 7. No pass over the heads goes uncounted, in the deck or in what callers are told.
 8. The deck steers and mutes by its sensors alone, and never by the true position.
+9. No `wait` misses a stop, however soon another caller restarts or unloads the deck.
 
 ## Other rules that a user would notice
 - A mark includes both of its ends. Marks may overlap and come in any order, and the lowest limit
@@ -43,5 +44,6 @@ These are about where the tape really is, and not about where the deck believes 
 - The tape carries on when its caller disconnects. A connection that's silent for 60 s is closed,
   unless it's in a `wait`. A line that's cut off by a disconnect isn't carried out.
 - `wait` counts real seconds, whatever the speedup, and follows the deck and not one caller's order.
-  Later lines on that connection aren't read until it ends.
+  Later lines on that connection aren't read until it ends. By the time that its reply arrives,
+  another caller may have moved the deck on.
 - If the machine can't keep up with `--speedup`, the deck runs as fast as it can, and skips no tick.

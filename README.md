@@ -35,7 +35,7 @@ Each is one line, of at most 256 KiB, and gets one line back: `ok`, `ok JSON` or
 | `wind forward`, `wind back` | Winds to that end at 5000 mm/s, or slower as in `wind back 250` |
 | `locate MM` | Winds to a cue, and stops |
 | `stop` | Brakes |
-| `wait`, `wait SECONDS` | Replies with the status once the deck is at rest. The default and the most is 3600 |
+| `wait`, `wait SECONDS` | Replies once the deck is at rest, with its status at that moment. The default and the most is 3600 |
 | `status` | Reports the fields below |
 | `passes` | Reports how often each metre has passed the heads, joining neighbours with equal counts |
 | `describe` | Reports the reel's description, with its defaults filled in |
@@ -94,6 +94,8 @@ true position, and times are the deck's own, before any speedup.
   less than the number of times that any point in it has passed the heads since the load.
 - No command swaps a loaded reel or forgets its passes, and a reel only comes off when the deck is
   at rest. Once a reel is on, every order is taken, except for a cue past its end.
+- Whenever the deck is at rest, every open `wait` has its answer. That's the status from the first
+  rest during the wait, whatever other callers have done since.
 
 The proofs begin at a description or an order that has been read, and end at the values in a reply.
 Getting from a caller's line to the one, and from the other to the line of JSON, is only tested.
@@ -122,4 +124,5 @@ model, and not about a real deck.
 - reel.stet and units.stet describe the tape. pack.stet, tension.stet and sensors.stet are its
   physics.
 - estimate.stet finds the position, governor.stet limits the speed, and wear.stet counts passes.
-- main.stet, talk.stet, protocol.stet, report.stet, state.stet and metronome.stet are the server.
+- main.stet, talk.stet, protocol.stet, report.stet, state.stet, waits.stet and metronome.stet are
+  the server.

@@ -5,14 +5,15 @@ must only panic explicitly
 import shared_state { SharedState, Tx }
 import tasks
 import ./reel { Reel }
+import ./report { Status }
 import ./transport { Order, Transport }
+import ./waits { WaitId, Waits }
 
 pub const order_given = tasks.Notify.new()
-pub const came_to_rest = tasks.Notify.new()
 
 pub shared port Shared = SharedState<State>
 
-pub type State { deck: Transport? = none }
+pub type State { deck: Transport? = none, waits: Waits = Waits.new() }
   // No command swaps the reel or forgets what its tape has been through, and a reel only comes off
   // once it has stopped and settled.
   claim every method {
@@ -20,6 +21,23 @@ pub type State { deck: Transport? = none }
       match @deck {
         some(after) => after.reel == before.reel and before.moves.is_prefix_of(after.moves)
         none => before.mode is :stopped and before.order is :stop
+      }
+    }
+  }
+
+  // **No wait misses a stop.** Whatever brings the deck to rest answers every open wait.
+  claim if @is_at_rest() {
+    every id: WaitId { not @waits.is_unanswered(id) }
+  }
+
+  // **An answer is the deck's status at rest, and nothing that happens later can change it.**
+  claim every method {
+    every id: WaitId {
+      match (old @waits).answer_to(id) {
+        some(answer) => @waits.answer_to(id) == answer or not @waits.answers.has(id)
+        none => if @waits.answer_to(id) is some(answer) {
+          @deck is some(deck) and deck.is_at_rest() and answer == Frozen.of(report.status(deck))
+        }
       }
     }
   }
@@ -75,6 +93,7 @@ pub fn State.give(edit self, edit tx: Tx, order: Order) {
   if order is :locate(cue) and cue > deck.reel.length() { fail Refusal.past_end }
   deck.give(order)
   tx.wake_all(order_given)
+  @waits.answer_if_at_rest(edit tx, deck)  // A stop may cancel an order that hadn't begun.
 }
 
 pub fn State.advance(edit self, edit tx: Tx, ticks: Size) {
@@ -87,5 +106,30 @@ pub fn State.advance(edit self, edit tx: Tx, ticks: Size) {
 
   edit deck = @deck else return
   for _ in 0..ticks { deck.tick() }
-  if deck.is_at_rest() { tx.wake_all(came_to_rest) }
+  @waits.answer_if_at_rest(edit tx, deck)
+}
+
+fn State.begin_wait(edit self, edit tx: Tx) -> WaitId {
+  deck = @deck else fail Refusal.no_reel
+  id = @waits.begin()
+  @waits.answer_if_at_rest(edit tx, deck)
+  id
+}
+
+fn State.end_wait(edit self, id: WaitId) { @waits.end(id) }
+
+// A caller's wait for the deck to come to rest. It's forgotten when this is dropped.
+pub unique type Wait { id: WaitId } cleanup end_wait(id)
+
+pub fn Wait.begin() -> Wait {
+  Wait { id: shared_state.change(Shared, (state, tx) => state.begin_wait(edit tx)) }
+}
+
+// The status when the deck was first at rest during this wait, if it has been.
+pub fn Wait.answer(self) -> Frozen<Status>? {
+  shared_state.read(Shared, state => state.waits.answer_to(@id))
+}
+
+fn end_wait(id: WaitId) {
+  shared_state.change(Shared, (state, _) => state.end_wait(id))
 }

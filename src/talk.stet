@@ -6,8 +6,9 @@ import tasks
 import server/listener
 import ./protocol { Request, error_reply }
 import ./report
-import ./state { Refusal, Shared, came_to_rest, is_at_rest }
+import ./state { Refusal, Shared, Wait }
 import ./transport { Transport }
+import ./waits
 
 const max_line_size = 256 << 10
 
@@ -57,8 +58,10 @@ fn carry_out(edit connection: listener.Connection, request: Request) -> Text {
 // side, as netcat does, since that caller may still be reading.
 fn wait_for_rest(edit connection: listener.Connection, limit: Duration) -> Text {
   deadline = Clock.monotonic() + limit
+  wait = Wait.begin()
   connection.flush()
-  while not is_at_rest() {
+  loop {
+    if wait.answer() is some(status) { return ok_reply(status) }
     if listener.is_draining() { fail listener.EndReason.draining }
     left = deadline - Clock.monotonic()
     if left <= 0s {
@@ -66,16 +69,15 @@ fn wait_for_rest(edit connection: listener.Connection, limit: Duration) -> Text 
     }
 
     // A shutdown doesn't end this wait, so it's kept short.
-    _ = connection.wait_for(came_to_rest, min(left, 500ms), is_at_rest)
+    _ = connection.wait_for(waits.answered, min(left, 500ms), () => wait.answer() is not none)
   }
-
-  ask_deck(report.status)
 }
 
 fn ask_deck<T: Json + Owned>(question: pure fn(Transport) -> T) -> Text {
-  answer = shared_state.read(Shared, state => question(state.loaded()))
-  "ok {json.encode(answer)}"
+  ok_reply(shared_state.read(Shared, state => question(state.loaded())))
 }
+
+fn ok_reply<T: Json>(answer: T) -> Text { "ok {json.encode(answer)}" }
 
 // The listener calls this whenever a connection ends, unless handle_connection returned normally.
 pub fn send_goodbye(socket: net.Conn, reason: listener.EndReason) {

@@ -88,6 +88,8 @@ true position, and times are the deck's own, before any speedup.
 - The tape never runs off either reel.
 - The true position is within the reported uncertainty of the reported position. Both are reported
   straight from the deck's estimate.
+- A locate that isn't replaced only ends at its cue, to within half a millimetre plus twice the
+  reported uncertainty.
 - The deck doesn't steer by the true position. Two decks with the same reel, orders and sensor
   readings drive, estimate and mute alike, wherever their tapes really are.
 - `passes` covers the whole tape, and gives each metre the count that's kept for it. That's never
@@ -102,8 +104,11 @@ Getting from a caller's line to the one, and from the other to the line of JSON,
 
 ## What's only tested
 - That the deck gets its work done: play holds its speed, play and winds reach the ends, and a
-  locate ends at its cue, within half a millimetre on a standard reel.
-- That the uncertainty is small, and that pass counts aren't higher than they should be.
+  locate does end.
+- That the uncertainty is small. On a standard reel, it's a fraction of a millimetre after a fast
+  wind. It grows at a crawl, where the reels say little: about 2 mm has been seen on that reel, and
+  11 mm on the longest.
+- That pass counts aren't higher than they should be.
 - That the reels' sizes, inertias and rpm match the textbook formulas. The proofs about tension take
   those inertias as given.
 - That ordinary reels load, and which ones are `too_heavy`.

@@ -138,6 +138,11 @@ pub fn Transport.tick(edit self) {
 
   claim if old @mode is not :stopped { @direction == old @direction }
 
+  // **A locate is only given up at its cue,** as nearly as the deck knows where the tape is.
+  claim if old @order is :locate(cue) and cue <= @reel.length() and @order != old @order {
+    @is_at_rest() and (@position - cue).abs() <= 500 + 2 * @estimate.reach()
+  }
+
   // Play is heard wherever the deck can be sure that it isn't restricted.
   claim if @mode is :playing and @speed > 0 and not @is_audible {
     any passage in @reel.restricted {

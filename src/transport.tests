@@ -135,6 +135,13 @@ test "a locate stops within half a millimetre of its cue, from either side" {
   }
 }
 
+test "a locate that has to crawl to its cue still stops within 1.2 mm of it" {
+  fragile = Fragile { from_mm: 384_000, to_mm: 388_000, max_speed_mm_s: 10 }
+  var deck = threaded(Reel { length_mm: 762_000, fragile: [fragile] })
+  deck.finish(:locate(386_000_000), _ => {})
+  expect (deck.position - 386_000_000).abs() <= deck.estimate.reach() <= 1200
+}
+
 test "a locate goes by where the deck believes the tape is" {
   // The tape is really 5 mm short of the estimate's middle.
   estimate = Span { low: 30_000_000, high: 30_020_000 }

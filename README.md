@@ -88,6 +88,8 @@ true position, and times are the deck's own, before any speedup.
 - The tape never runs off either reel.
 - The true position is within the reported uncertainty of the reported position. Both are reported
   straight from the deck's estimate.
+- After `stop`, the tape slows in every tick until it's still, and stays so until the next order. It
+  also slows whenever a `wind` finds it going the wrong way, or faster than was asked.
 - A locate that isn't replaced only ends at its cue, to within half a millimetre plus twice the
   reported uncertainty.
 - The deck doesn't steer by the true position. Two decks with the same reel, orders and sensor

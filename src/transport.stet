@@ -138,6 +138,19 @@ pub fn Transport.tick(edit self) {
 
   claim if old @mode is not :stopped { @direction == old @direction }
 
+  // **The deck never drives the tape against its order.** If the tape is going the wrong way or too
+  // fast, or has been told to stop, it slows in every tick until it's still.
+  claim @speed == 0 or @speed < old @speed or match old @order {
+    :stop => false
+    :play => @mode is :playing
+    :wind(direction, speed) => @mode is :winding and @direction == direction and @speed <= speed
+    :locate(_) => @mode is :winding
+  }
+
+  // It never makes up an order, and stays at rest until it's given one.
+  claim @order == old @order or @is_at_rest()
+  claim if (old self).is_at_rest() { @is_at_rest() }
+
   // **A locate is only given up at its cue,** as nearly as the deck knows where the tape is.
   claim if old @order is :locate(cue) and cue <= @reel.length() and @order != old @order {
     @is_at_rest() and (@position - cue).abs() <= 500 + 2 * @estimate.reach()

@@ -20,13 +20,24 @@ pub type Waits { pub readonly answers: Map<WaitId, Frozen<Status>?> = Map(), nex
 pub fn Waits.new() -> Waits { Waits {} }
 
 pub fn Waits.begin(edit self) -> WaitId {
+  claim not (old @answers).has(result)
+  claim every other: WaitId {
+    @answers.has(other) == ((old @answers).has(other) or other == result)
+  }
+
   id = @next_id
   @next_id += 1
   @answers[id] = none
   id
 }
 
-pub fn Waits.end(edit self, id: WaitId) { @answers.swap_remove(id) }
+pub fn Waits.end(edit self, id: WaitId) {
+  claim every other: WaitId {
+    @answers.has(other) == ((old @answers).has(other) and other != id)
+  }
+
+  @answers.swap_remove(id)
+}
 
 pub fn Waits.answer_to(self, id: WaitId) -> Frozen<Status>? { try @answers.get(id) }
 
@@ -35,6 +46,8 @@ pub spec fn Waits.is_unanswered(self, id: WaitId) -> Bool {
 }
 
 pub fn Waits.answer_if_at_rest(edit self, edit tx: Tx, deck: Transport) {
+  claim every id: WaitId { @answers.has(id) == (old @answers).has(id) }
+
   if not deck.is_at_rest() { return }
 
   status = Frozen.of(report.status(deck))

@@ -109,15 +109,15 @@ Getting from a caller's line to the one, and from the other to the line of JSON,
   locate does end.
 - That the uncertainty is small. On a standard reel, it's a fraction of a millimetre after a fast
   wind. It grows at a crawl, where the reels say little: about 2 mm has been seen on that reel, and
-  11 mm on the longest.
+  11 mm on others.
 - That pass counts aren't higher than they should be.
 - That the reels' sizes, inertias and rpm match the textbook formulas. The proofs about tension take
   those inertias as given.
 - That ordinary reels load, and which ones are `too_heavy`.
 - That a description reaches the deck with all of its marks and defaults, and that a much worn
   stretch's count reaches the caller.
-- Reading commands, writing replies, closing connections, keeping time with the clock, and callers
-  who act at once.
+- Reading commands, writing replies, closing connections, keeping time with the clock, sending a
+  wait's answer to its caller, and callers who act at once.
 
 A description's ranges, and that its marks are on the tape, are checked at run time as it's read.
 

@@ -1,6 +1,7 @@
 // These tests run the real main on a simulated network and clock, so a wait takes no time and a
 // race can be repeated.
 import json
+import net
 import tasks
 import server/scenarios { checkpoint, send_sigterm, wait, write_bytes, write_bytes_until }
 import ./report { Status, Thousandths }
@@ -342,6 +343,87 @@ test "every open wait reports the same stop, whatever the callers do next" (
     expect answers.all(answer => answer == stop) and stop.mode == "stopped" and stop.order == "stop"
     (least, most) = if is_stopped_early { (1, 1000) } else { (2000, 2000) }
     expect least <= stop.true_position_mm.to_int(:half_even) <= most
+  })
+}
+
+const load_long = `load {"length_mm":360000}`
+const caller_left = "error caller_left keep the connection open while you wait"
+
+// Sends `lines` together on a new connection, which the test can leave in any way.
+fn start_script(lines: Str) -> net.Conn {
+  script = net.connect("127.0.0.1", scenarios.port)
+  script.add("{lines}\n".bytes)
+  script
+}
+
+// Closes just the sending side, and returns the replies once the server has closed its own. That
+// has to take under a second.
+fn finish_sending(script: net.Conn) -> List<Text> {
+  Net.shutdown(script)
+  var replies = List<u8>()
+  tasks.limit_waits(1s, () => {
+    while script.next() is some(bytes) { replies.extend(bytes) }
+  })
+
+  replies.utf8_lossy().lines().map(line => "{line}")
+}
+
+test "a stop doesn't start the winds that a killed script had queued" with scenarios {
+  with_server(() => {
+    expect ask("b", load_long) == "ok"
+    expect ask("a", "play\nwait\nwind forward\nwait\nwind back") == "ok"
+    scenarios.close("a")
+    wait(2s)
+    expect status().mode == "playing"
+    expect ask("b", "stop") == "ok"
+    wait(5s)
+    now = status()
+    expect now.mode == "stopped" and now.order == "stop" and now.true_position_mm < 1000
+  })
+}
+
+test "a wait that would have timed out doesn't start a killed script's wind" with scenarios {
+  with_server(() => {
+    expect ask("b", load_long) == "ok"
+    expect ask("a", "play\nwait 3\nwind forward") == "ok"
+    wait(1s)
+    scenarios.close("a")
+    wait(5s)
+    expect status().order == "play" and status().speed_mm_s == 190.5
+  })
+}
+
+test "a caller that closes its sending side is told that it left, and its locate goes on"
+    with scenarios {
+  with_server(() => {
+    expect ask("b", load_long) == "ok"
+    expect finish_sending(start_script("locate 5000\nwait\nunload")) == ["ok", caller_left]
+    arrival = status_in(ask_patiently("b", "wait"))
+    expect arrival.mode == "stopped" and 4999 <= arrival.true_position_mm <= 5001
+    expect ask("b", "describe").starts_with(`ok {"length_mm":360000,`)
+  })
+}
+
+test "a wait that finds the deck at rest is answered, though its caller has left" with scenarios {
+  with_server(() => {
+    expect ask("b", load_long) == "ok"
+    replies = finish_sending(start_script("wait\nplay\nstatus"))
+    expect replies.size == 3 and replies[1] == "ok"
+    expect status_in(replies[0]).mode == "stopped" and status_in(replies[2]).order == "play"
+  })
+}
+
+test "a caller that leaves doesn't disturb another's wait, or the lines behind it" with scenarios {
+  with_server(() => {
+    expect ask("b", load_long) == "ok"
+    expect ask("a", "play\nwait\nwind forward 250") == "ok"
+    Net.close(start_script("wait\nwind back"))
+    wait(2s)
+    expect ask("b", "stop") == "ok"
+    (arrival, rest) = write_bytes("a", "", 1s).bytes().utf8_lossy().cut('\n')
+    expect status_in(arrival).mode == "stopped" and rest == "ok\n"
+    wait(3s)
+    expect status().order == "wind" and status().speed_mm_s == 250
   })
 }
 

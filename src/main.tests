@@ -427,6 +427,62 @@ test "a caller that leaves doesn't disturb another's wait, or the lines behind i
   })
 }
 
+type Departure = close | reset | finish_sending
+type Percent = Int where 0 <= it < 100
+type WaitSeconds = Int where 0 <= it <= 4
+
+test "nothing behind a wait is carried out once its caller has left" (
+  queued: [Command; 3],
+  departure: Departure,
+  seconds: WaitSeconds,
+  percent_waited: Percent,
+  is_stopped_early: Bool,
+) with scenarios {
+  with_server(() => {
+    // The locate takes over 2 s, so the wait may end either way, but not before its caller leaves.
+    expect ask("operator", load_plain + "\nlocate 2000") == "ok\nok"
+    script = start_script("wait {seconds}\n" + queued.map(command => command.line).join("\n"))
+    delay_ms = min(seconds, 2) * 10 * percent_waited
+    if delay_ms > 0 { wait(Duration.from_ms(delay_ms)) }
+    match departure {
+      :close => Net.close(script)
+      :reset => net.reset(script)
+      :finish_sending => expect finish_sending(script) == [caller_left]
+    }
+
+    if is_stopped_early { expect ask("operator", "stop") == "ok" }
+    arrival = status_in(ask_patiently("operator", "wait"))
+    if not is_stopped_early { expect 1999.5 <= arrival.true_position_mm <= 2000.5 }
+    wait(5s)
+    expect status() == arrival
+  })
+}
+
+test "a caller that leaves just as the deck stops gets all of its lines or none" with scenarios {
+  with_server(() => {
+    var reply_counts = List<Int>()
+    for ticks in 20..40 {
+      expect ask("operator", load_plain) == "ok"
+      script = start_script("locate 1\nwait\nunload")
+      wait(8ms * ticks)
+      Net.shutdown(script)
+      just_after = ask("operator", "status")
+      replies = finish_sending(script)
+      if just_after == "error no_reel no reel is loaded" {
+        expect replies.size == 3 and status_in(replies[1]).mode == "stopped"
+      } else {
+        expect replies == ["ok", caller_left]
+        expect status_in(ask_patiently("operator", "wait")).mode == "stopped"
+        expect ask("operator", "unload") == "ok"
+      }
+
+      reply_counts.push_unique(replies.size)
+    }
+
+    expect reply_counts == [2, 3]  // It left both before the stop and after it.
+  })
+}
+
 test "a bad cue or wait is refused" with scenarios {
   with_server(() => {
     expect ask("a", load_plain) == "ok"

@@ -19,6 +19,9 @@ pub const options: listener.Options = listener.Options {
 }
 
 pub fn handle_connection(edit connection: listener.Connection) {
+  // **Once a wait has seen its caller leave, none of that caller's lines is carried out.**
+  claim before carry_out(_, _) { listener.Connection.wait_for never returned :peer_closed }
+
   loop {
     connection.mark_idle()  // A shutdown doesn't wait for a connection that is between requests.
     line = connection.read_line(max_line_size)

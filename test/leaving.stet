@@ -7,13 +7,37 @@ import tasks
 
 const caller_count = 1100
 
-// Sends a line on a new connection, and checks that its reply begins with `expected`.
-fn ask(port: net.Port, line: Str, expected: Str) {
-  caller = net.connect("127.0.0.1", port)
-  caller.add("{line}\n".bytes)
+// The most that README.md lets a caller queue behind a wait.
+const max_queued_size = 64 << 10
+
+type Departure = close | reset | finish_sending
+
+fn expect_reply(caller: net.Conn, expected: Str) {
   var reply = List<u8>()
   while not reply.ends_with("\n") { reply.extend(caller.next() else panic("no reply")) }
-  if not reply.starts_with(expected) { panic("{line} got {reply.utf8_lossy()}") }
+  if not reply.starts_with(expected) { panic("expected {expected}, not {reply.utf8_lossy()}") }
+}
+
+// Sends `lines` on a new connection, and checks how the first reply begins.
+fn ask(port: net.Port, lines: Str, expected: Str) -> net.Conn {
+  caller = net.connect("127.0.0.1", port)
+  caller.add("{lines}\n".bytes)
+  expect_reply(caller, expected)
+  caller
+}
+
+fn leave(caller: net.Conn, departure: Departure) {
+  match departure {
+    :close => Net.close(caller)
+    :reset => net.reset(caller)
+    :finish_sending => {
+      Net.shutdown(caller)
+      tasks.limit_waits(5s, () => {
+        expect_reply(caller, "error caller_left ")
+        if caller.next() is not none { panic("a line behind the wait was answered") }
+      })
+    }
+  }
 }
 
 fn main() {
@@ -26,11 +50,23 @@ fn main() {
     else panic("the server didn't start")
   if Exec.stream(server, :output)?.next() is none { panic("the server didn't start") }
 
-  ask(port, `load {"length_mm":360000}`, "ok\n")
-  ask(port, "play", "ok\n")
+  _ = ask(port, `load {"length_mm":360000}`, "ok\n")
+  _ = ask(port, "play", "ok\n")
+
+  // Any one kind of caller would fill the server, if it kept its place.
+  for departure in Departure.all {
+    for queued_size in [16, max_queued_size] {
+      queued = "wind forward".pad_end(queued_size - 1)
+      for _ in 0..caller_count { leave(ask(port, "status\nwait\n{queued}", "ok "), departure) }
+    }
+  }
+
+  // These don't read anything, and may be gone before their waits begin.
   for _ in 0..caller_count { net.connect("127.0.0.1", port).add("wait\n".bytes) }
 
   _ = tasks.sleep(5s)
-  ask(port, "stop", "ok\n")
+  _ = ask(port, "stop", "ok\n")
+  _ = ask(port, "wait 5", `ok {"mode":"stopped"`)
+  _ = ask(port, "unload", "ok\n")  // No queued wind has started the tape again.
   if exec.stop(server, :term, 10s) is not :exited(0) { panic("the server didn't stop cleanly") }
 }

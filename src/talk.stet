@@ -18,6 +18,9 @@ pub const options: listener.Options = listener.Options {
   limits: tasks.Limits { cpu: :per_slice(10s), memory: (1 << 20) + 16 * max_line_size },
 }
 
+// The caller closed its connection, or just its sending side, while its wait was open.
+type CallerLeft {}
+
 pub fn handle_connection(edit connection: listener.Connection) {
   // **Once a wait has seen its caller leave, none of that caller's lines is carried out.**
   claim before carry_out(_, _) { listener.Connection.wait_for never returned :peer_closed }
@@ -35,8 +38,15 @@ pub fn handle_connection(edit connection: listener.Connection) {
       continue
     }
 
-    reply = carry_out(edit connection, request) catch Refusal(refusal) {
-      error_reply(refusal.name, refusal.message)
+    reply = carry_out(edit connection, request) catch e {
+      match e {
+        Refusal(refusal) => error_reply(refusal.name, refusal.message)
+        CallerLeft(_) => {
+          goodbye = error_reply("caller_left", "keep the connection open while you wait")
+          return connection.send("{goodbye}\n")
+        }
+        listener.EndReason(reason) => fail reason
+      }
     }
 
     connection.send("{reply}\n")
@@ -57,23 +67,39 @@ fn carry_out(edit connection: listener.Connection, request: Request) -> Text {
   "ok"
 }
 
-// Replies with the status once the deck is at rest. It carries on if the caller closes its sending
-// side, as netcat does, since that caller may still be reading.
+// Replies with the status once the deck is at rest. If it isn't at rest yet, the caller has to stay
+// until the reply.
 fn wait_for_rest(edit connection: listener.Connection, limit: Duration) -> Text {
   deadline = Clock.monotonic() + limit
   wait = Wait.begin()
+  if wait.answer() is some(status) { return ok_reply(status) }
+
   connection.flush()
   loop {
-    if wait.answer() is some(status) { return ok_reply(status) }
-    if listener.is_draining() { fail listener.EndReason.draining }
+    // Waking up doesn't show that the caller is still there, so that's checked before any reply.
+    answer = wait.answer()
     left = deadline - Clock.monotonic()
+    watch_caller(edit connection, 0s, () => false)
+
+    if answer is some(status) { return ok_reply(status) }
+    if listener.is_draining() { fail listener.EndReason.draining }
     if left <= 0s {
       return error_reply("timed_out", "the deck isn't at rest yet")
     }
 
     // A shutdown doesn't end this wait, so it's kept short.
-    _ = connection.wait_for(waits.answered, min(left, 500ms), () => wait.answer() is not none)
+    watch_caller(edit connection, min(left, 500ms), () => wait.answer() is not none)
   }
+}
+
+// Pauses for up to `limit`, or until `is_answered`, and fails if the caller leaves. One that has
+// quit looks just like one that has only closed its sending side, so both have left.
+fn watch_caller(
+  edit connection: listener.Connection,
+  limit: Duration,
+  is_answered: concurrent nonblocking fn() -> Bool,
+) {
+  if connection.wait_for(waits.answered, limit, is_answered) is :peer_closed { fail CallerLeft {} }
 }
 
 fn ask_deck<T: Json + Owned>(question: pure fn(Transport) -> T) -> Text {

@@ -427,6 +427,26 @@ test "a caller that leaves doesn't disturb another's wait, or the lines behind i
   })
 }
 
+test "a caller that has left is served up to its first wait that has to wait" with scenarios {
+  with_server(() => {
+    replies = finish_sending(start_script("wait\n{load_plain}\nwait\nplay\nwait\nstop"))
+    expect replies[..2] == ["error no_reel no reel is loaded", "ok"]
+    expect status_in(replies[2]).mode == "stopped" and replies[3..] == ["ok", caller_left]
+    expect status().order == "play"
+  })
+}
+
+test "a caller that stays may queue more behind a wait than one that leaves" with scenarios {
+  with_server(() => {
+    expect ask("b", load_plain) == "ok"
+    script = start_script("locate 2000\nwait\n" + "play".pad_end(262_144))
+    wait(3s)
+    replies = finish_sending(script)
+    expect replies.size == 3 and status_in(replies[1]).mode == "stopped" and replies[2] == "ok"
+    expect status().order == "play"
+  })
+}
+
 type Departure = close | reset | finish_sending
 type Percent = Int where 0 <= it < 100
 type WaitSeconds = Int where 0 <= it <= 4

@@ -43,7 +43,23 @@ Each is one line, of at most 256 KiB, and gets one line back: `ok`, `ok JSON` or
 `play`, `wind`, `locate` and `stop` reply at once, and replace the order before them.
 
 The error codes are `no_reel`, `already_loaded`, `moving`, `past_end`, `too_heavy`, `timed_out` and
-`bad_argument`. After `unknown_command`, `too_long` or `full`, the connection is closed.
+`bad_argument`. After `unknown_command`, `too_long`, `full` or `caller_left`, the connection is
+closed.
+
+### Leaving during a wait
+**In a script, keep the sending side open until each `wait` has replied.** A caller that closes its
+connection, or only its sending side, has left. `nc -N` does that at the end of its input.
+
+If a `wait` finds the deck not at rest, and its caller has left or leaves before the reply, it ends
+within a second with `error caller_left keep the connection open while you wait`. No later line from
+that connection is carried out. The deck goes on with its order, and so do other callers' waits.
+
+A `wait` that finds the deck at rest is answered at once. Whole lines with no open `wait` before
+them are carried out and answered, even if the caller has closed its sending side.
+
+**Queue at most 64 KiB behind a `wait`.** Beyond that, TCP may hold the caller's close back behind
+its lines, so its leaving can't be seen. It then keeps its connection, and its lines may be carried
+out when the `wait` ends. One `load` with many marks can be that long, so send it after the reply.
 
 ### Describing a reel
 | Field | Range | Default |
@@ -100,6 +116,8 @@ true position, and times are the deck's own, before any speedup.
   at rest. Once a reel is on, every order is taken, except for a cue past its end.
 - Whenever the deck is at rest, every open `wait` has its answer. That's the status from the first
   rest during the wait, whatever other callers have done since.
+- Once a `wait` has seen its caller close, no more of that caller's lines are carried out. That it
+  does see this, and in time, is only tested.
 
 The proofs begin at a description or an order that has been read, and end at the values in a reply.
 Getting from a caller's line to the one, and from the other to the line of JSON, is only tested.
@@ -116,6 +134,7 @@ Getting from a caller's line to the one, and from the other to the line of JSON,
 - That ordinary reels load, and which ones are `too_heavy`.
 - That a description reaches the deck with all of its marks and defaults, and that a much worn
   stretch's count reaches the caller.
+- That a `wait` notices its caller leaving, by a close or a reset, and frees its place for others.
 - Reading commands, writing replies, closing connections, keeping time with the clock, sending a
   wait's answer to its caller, and callers who act at once.
 

@@ -13,12 +13,18 @@ These are about where the tape really is, and not about where the deck believes 
 5. The tape never runs off either reel.
 6. The tape is always where the deck says it is, to within the uncertainty that the deck reports.
 7. No pass over the heads goes uncounted, in the deck or in what callers are told.
-8. The deck steers and mutes by its sensors alone, and never by the true position.
+8. The deck steers, mutes and logs by its sensors alone, and never by the true position.
 9. No `wait` misses a stop while its caller is still there, however soon another caller restarts or
    unloads the deck.
 10. Once a caller has left during a `wait`, nothing that it queued behind that `wait` is ever
     carried out, whether the deck then stops or the `wait`'s time runs out.
 11. Callers that have left don't keep anyone from connecting.
+12. All tape inside a part that's logged as `clean` was heard in that transfer, at exactly the play
+    speed.
+13. While the order is `transfer`, nothing is heard further outside its passage than twice the
+    uncertainty and one tick's travel.
+14. The log never reaches past tape that has been played, but for a sliver that the deck can't reach
+    at an end of the tape. A `done` log accounts for the whole passage.
 
 Rules 10 and 11 need the leaving to be seen, so they hold up to README.md's limit on what's queued.
 
@@ -41,7 +47,15 @@ Rules 10 and 11 need the leaving to be seen, so they hold up to README.md's limi
 - There are no audio samples. The deck only reports whether its output is live or muted.
 - Play slows for a fragile stretch or a splice whose limit is below the play speed, and is heard off
   pitch, as it is when it starts and stops. By default, each splice slows 30 ips to about half
-  speed. Only `speed_mm_s` shows that the pitch is off.
+  speed. Outside a transfer, only `speed_mm_s` shows that the pitch is off.
+- A transfer mutes the deck as soon as it's given. It always stops at its run-up, even if the tape
+  was already playing toward the passage.
+- A transfer's log is `done` as soon as the deck is sure that TO has gone by, or has stopped at the
+  end of the tape. An order during the run-out leaves it `done`.
+- `at_s` counts from the tick in which the passage may have reached the heads, which is when its
+  sound begins, unless it's restricted. If the deck then finds that it's still short of FROM, it
+  mutes again, and the count starts over.
+- A passage that may lie wholly in the sliver at an end of the tape is logged as `muted`.
 - Every stop and every reversal is followed by 200 ms of settling. A locate counts as a wind.
 - The deck slows, mutes and stops for wherever the tape might be. So it does each a little early,
   by up to twice its uncertainty, and may stop just short of an end. Muting goes by whole ticks, so

@@ -64,6 +64,7 @@ pub fn status(deck: Transport) -> Status {
       :play => "play"
       :wind(_, _) => "wind"
       :locate(_) => "locate"
+      :transfer(_) => "transfer"
     },
     position_mm: Thousandths.units(deck.estimate.middle()),
     uncertainty_mm: Thousandths.units(deck.estimate.reach()),

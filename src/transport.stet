@@ -12,9 +12,11 @@ part proofs/transport
 import ./estimate { Truth }
 import ./governor { Braking }
 import ./history { Move }
+import ./passage { Passage }
 import ./reel { Reel }
 import ./sensors { Readings }
 import ./tension { Acceleration }
+import ./transfer { Stage, Transfer }
 import ./units { Direction, Position, Span, Speed }
 import ./wear { Wear }
 
@@ -24,8 +26,11 @@ pub const settling_ticks = 25
 // A locate is over once the tape has stopped with its estimate this near the cue, in micrometres.
 pub const cue_tolerance = 500
 
+// A run-up needn't begin so exactly, and going back for a small miss would only wear the tape.
+const run_up_tolerance = 5000
+
 // What a caller last asked for. It goes back to `stop` once it has been carried out.
-pub type Order = stop | play | wind(Direction, Speed) | locate(cue: Position)
+pub type Order = stop | play | wind(Direction, Speed) | locate(cue: Position) | transfer(Passage)
 
 // What the mechanism is doing. It stays in `playing` or `winding` until it has finished braking.
 pub type Mode = stopped | settling(ticks_left: Size) | playing | winding
@@ -47,6 +52,7 @@ pub type Transport {
   pub readonly estimate: Span = Span { low: 0, high: 0 },
   pub readonly is_audible: Bool = false,  // whether the tape that passed in the last tick was heard
   pub readonly wear: Wear,
+  pub readonly transfer: Transfer? = none,  // the latest one, which outlasts its order
   pub readonly moves: ProofOnly<List<Move>> = proof_only([]),
 }
   // Whatever method is added, the tape can't move without that being recorded, and the record is
@@ -113,9 +119,22 @@ pub fn Transport.is_at_rest(self) -> Bool { @mode is :stopped and @order is :sto
 
 // Replaces the current order. Nothing moves until the next tick.
 pub fn Transport.give(edit self, order: Order) {
-  claim identical(self, Transport { ..old self, order })
+  claim identical(self, Transport {
+    ..old self,
+    order,
+    is_audible: @is_audible,
+    transfer: @transfer,
+  })
+
+  claim @is_audible == (old @is_audible and order is not :transfer(_))
 
   @order = order
+  if order is :transfer(passage) {
+    @transfer = Transfer.new(passage)
+    @is_audible = false  // A caller may ask for the status before the next tick.
+  } else if edit @transfer is some(latest) {
+    latest.interrupt()
+  }
 }
 
 pub fn Transport.tick(edit self) {
@@ -145,6 +164,8 @@ pub fn Transport.tick(edit self) {
     :play => @mode is :playing
     :wind(direction, speed) => @mode is :winding and @direction == direction and @speed <= speed
     :locate(_) => @mode is :winding
+    :transfer(_) => (old self).stage()
+      == if @mode is :playing { Stage.playing } else { Stage.cueing }
   }
 
   // It never makes up an order, and stays at rest until it's given one.
@@ -156,8 +177,12 @@ pub fn Transport.tick(edit self) {
     @is_at_rest() and (@position - cue).abs() <= 500 + 2 * @estimate.reach()
   }
 
-  // Play is heard wherever the deck can be sure that it isn't restricted.
-  claim if @mode is :playing and @speed > 0 and not @is_audible {
+  // Play is heard wherever the deck can be sure that it isn't restricted. A transfer only has to
+  // let its own passage be heard.
+  claim if @mode is :playing
+      and @speed > 0
+      and (old self).should_sound(@position)
+      and not @is_audible {
     any passage in @reel.restricted {
       passage.from_mm * 1000 <= @estimate.high and old @estimate.low <= passage.to_mm * 1000
     }
@@ -176,19 +201,59 @@ pub fn Transport.tick(edit self) {
     :settling(left) => @settle(left)
     :playing | :winding => @roll(@next_speed())
   }
+
+  if @speed == 0 { @end_transfer_if_out_of_tape() }
+}
+
+// Whether the order calls for sound, in a tick of play from here to `to`.
+spec fn Transport.should_sound(self, to: Int) -> Bool {
+  if @order is :transfer(passage) {
+    @stage() == Stage.playing and passage.from_mm * 1000 < to and @position < passage.to_mm * 1000
+  }
+}
+
+fn Transport.stage(self) -> Stage? { @transfer?.stage }
+
+fn Transport.end_transfer_if_out_of_tape(edit self) {
+  if @stage() != Stage.playing or @allowed_speed(@demand()) > 0 { return }
+  if edit @transfer is some(latest) { latest.reach_end_of_tape() }
 }
 
 fn Transport.demand(self) -> Demand {
   match @order {
-    :stop => Demand { mode: :stopped, direction: @direction, speed: 0 }
-    :play => Demand { mode: :playing, direction: :forward, speed: @reel.play_speed() }
+    :stop => @demand_to_stop()
+    :play => @demand_to_play()
     :wind(direction, speed) => Demand { mode: :winding, direction, speed }
-    :locate(cue) => @demand_to_reach(cue)
+    :locate(cue) => @demand_to_reach(cue, cue_tolerance)
+    :transfer(passage) => match @stage() {
+      some(:cueing) => @demand_to_run_up(passage)
+      some(:playing) => @demand_to_play()
+      else => @demand_to_stop()
+    }
   }
 }
 
+fn Transport.demand_to_stop(self) -> Demand {
+  Demand { mode: :stopped, direction: @direction, speed: 0 }
+}
+
+fn Transport.demand_to_play(self) -> Demand {
+  Demand { mode: :playing, direction: :forward, speed: @reel.play_speed() }
+}
+
+// The run-up has to be long enough wherever the tape may be, so it's the front of the estimate
+// that's brought to its start. If there's no room for that, the tape goes back as far as it can.
+fn Transport.demand_to_run_up(self, passage: Passage) -> Demand {
+  cue = passage.run_up_start(@reel.play_speed(), @braking) - @estimate.reach()
+  if cue <= 0 {
+    return Demand { mode: :winding, direction: :back, speed: units.max_speed }
+  }
+
+  @demand_to_reach(cue, run_up_tolerance)
+}
+
 // A cue that's too near to brake for is overshot, and then approached from the other side.
-fn Transport.demand_to_reach(self, cue: Position) -> Demand {
+fn Transport.demand_to_reach(self, cue: Position, tolerance: Int) -> Demand {
   here = @estimate.middle()
   (direction, gap) = if cue >= here {
     (Direction.forward, cue - here)
@@ -196,7 +261,7 @@ fn Transport.demand_to_reach(self, cue: Position) -> Demand {
     (Direction.back, here - cue)
   }
 
-  has_arrived = @mode is :stopped and gap <= cue_tolerance
+  has_arrived = @mode is :stopped and gap <= tolerance
   speed = if has_arrived { 0 } else { governor.approach_speed(0, gap, @braking) }
   Demand { mode: :winding, direction, speed }
 }
@@ -205,14 +270,20 @@ fn Transport.allowed_speed(self, demand: Demand) -> Speed {
   min(demand.speed, governor.top_speed(@reel, @estimate, demand.direction, @braking))
 }
 
-// Starts on the order, or ends it if there's no further to go.
+// Starts on the order. If there's no further to go, that ends it, unless it's a transfer that has
+// just reached its run-up.
 fn Transport.engage(edit self) {
   proved require @mode is :stopped
 
   @stand_still()
   demand = @demand()
   if @allowed_speed(demand) == 0 {
-    @order = :stop
+    if edit @transfer is some(latest) and latest.stage is :cueing {
+      latest.begin_play()
+    } else {
+      @order = :stop
+    }
+
     return
   }
 
@@ -290,7 +361,14 @@ fn Transport.roll(edit self, speed: Speed) {
   spec truth = Truth { position: @position, speed }
   @estimate = estimate.update(@reel, @estimate, @direction, @readings, proof_only(truth))
 
-  @is_audible =
-    @mode is :playing and speed > 0 and not @reel.is_restricted_within(earliest, @estimate.high)
+  is_wanted = @order is not :transfer(_) or (@transfer?.wants(@estimate, speed) else false)
+  @is_audible = @mode is :playing
+    and speed > 0
+    and is_wanted
+    and not @reel.is_restricted_within(earliest, @estimate.high)
+  if speed > 0 and edit @transfer is some(latest) and latest.stage is :playing {
+    latest.record(@estimate)
+  }
+
   if speed == 0 { @mode = :settling(settling_ticks) }
 }

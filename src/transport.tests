@@ -190,6 +190,69 @@ test "a wind is never heard, even at play speed" {
   deck.finish(:wind(:forward, 1524), now => { expect not now.is_audible })
 }
 
+// ## Transfers
+
+fn transfer_of(from_mm: Int, to_mm: Int) -> Order { :transfer(Passage { from_mm, to_mm }) }
+
+// How far the tape goes after a `stop` at play speed.
+fn Transport.braking_distance(self) -> Int {
+  var speed = @reel.play_speed(), distance = 0
+  while speed > 0 {
+    speed = max(speed - @braking, 0)
+    distance += speed
+  }
+
+  distance
+}
+
+test "a transfer plays all of its passage once, at play speed, from any place or motion" {
+  speeds: [PlaySpeed; 3] = [1.875, 7.5, 30]
+  var deck = threaded(Reel { ..short_reel, play_ips: speeds[each(0..3)] })
+  deck.finish(:locate(each(0, 19_700, 19_990, 20_500, 40_000) * 1000), _ => {})
+  deck.run_for(each(Order.stop, :play, :wind(:forward, max_speed), :wind(:back, max_speed)), 1)
+
+  var heard = List<Span>()
+  deck.finish(transfer_of(20_000, 21_000), now => {
+    if now.is_audible {
+      expect now.speed == now.reel.play_speed()
+      heard.push(Span { low: now.position - now.speed, high: now.position })
+    }
+  })
+
+  expect heard[0].has(20_000_000) or heard[1].has(20_000_000)
+  expect heard.last_items(2).any(tick => tick.has(21_000_000))
+  for i in 1..heard.size { expect heard[i].low == heard[i - 1].high }
+  expect 0 <= deck.position - 21_000_000 <= deck.braking_distance() + 100_000
+}
+
+test "a transfer mutes the tape as it's given, and an order that replaces it has its own rules" {
+  var deck = threaded(Reel { ..short_reel, play_ips: 30, max_tension_mn: 100 })
+  deck.run_for(:play, 1)
+  expect deck.is_audible
+  deck.give(transfer_of(10_000, 11_000))
+  while deck.mode is not :playing or deck.position < 8_000_000 {
+    expect not deck.is_audible
+    deck.tick()
+  }
+
+  deck.give(each(Order.play, :stop))
+  deck.tick()
+  expect deck.is_audible
+}
+
+test "a transfer with no room for a run-up starts from the very start of the tape" {
+  var deck = threaded(short_reel), starts = 0
+  deck.finish(:locate(each(1, 3, 5000) * 1000), _ => {})
+  deck.finish(transfer_of(each(0, 10), 100), now => {
+    if now.mode is :playing and now.speed == 0 {
+      expect now.position <= 2 * now.estimate.reach() + 1 <= 200
+      starts += 1
+    }
+  })
+
+  expect starts == 1
+}
+
 // ## Generated sessions
 // The proofs say that the deck does no harm. These also check that it gets its work done.
 

@@ -592,6 +592,84 @@ test "a much worn stretch is reported with every one of its passes" with scenari
   })
 }
 
+// ## Transfers
+
+const load_marked = `load {"length_mm":360000,`
+  + `"fragile":[{"from_mm":20000,"to_mm":22000,"max_speed_mm_s":100}],"splices_mm":[50000],`
+  + `"restricted":[{"from_mm":90000,"to_mm":120000}]}`
+
+// Gives an order, and returns the status once the deck is at rest.
+fn finish(order: Str) -> Status {
+  expect ask("a", order) == "ok"
+  status_in(ask_patiently("a", "wait"))
+}
+
+test "a transfer runs over its passage once, and comes to rest just after it" with scenarios {
+  with_speedup(1000, () => {
+    expect ask("a", load_marked) == "ok"
+    rest = finish("transfer 30000 40000")
+    expect rest.order == "stop" and 40_000 <= rest.true_position_mm <= 40_120
+    expect ask("a", "passes")
+      == `ok [{"from_mm":0,"to_mm":41000,"passes":1},{"from_mm":41000,"to_mm":360000,"passes":0}]`
+  })
+}
+
+test "a reel that's slow to brake gets the run-up and run-out that it needs" with scenarios {
+  with_speedup(1000, () => {
+    expect ask("a", `load {"length_mm":360000,"play_ips":30,"max_tension_mn":100}`) == "ok"
+    _ = finish("transfer 100000 101000")
+    expect ask("a", "passes")
+      == `ok [{"from_mm":0,"to_mm":105000,"passes":1},{"from_mm":105000,"to_mm":360000,"passes":0}]`
+  })
+}
+
+test "a transfer takes over from a wind, and is one order until its last stop" with scenarios {
+  with_speedup(each(1, 10), () => {
+    expect ask("a", load_marked + "\nwind forward") == "ok\nok"
+    while status().true_position_mm <= 5000 {}
+    expect ask("a", "transfer 1000 2000") == "ok"
+    expect write_bytes("b", "wait\n", 100ms).bytes().is_empty()
+
+    var now = status(), was_heard = false
+    while now.order == "transfer" {
+      expect now.muted or 995 <= now.true_position_mm <= 2005
+      if not now.muted { was_heard = true }
+      now = status()
+    }
+
+    expect was_heard and now.mode == "stopped" and 2000 <= now.true_position_mm <= 2120
+    expect status_in(write_bytes("b", "", 1s).bytes().utf8_lossy()) == now
+  })
+}
+
+test "the status is muted as soon as a transfer replaces play" with scenarios {
+  with_server(() => {
+    expect ask("a", load_plain + "\nplay") == "ok\nok"
+    expect not status().muted
+    now = status_in(ask("a", "transfer 5000 6000\nstatus").trim_prefix("ok\n"))
+    expect now.order == "transfer" and now.speed_mm_s == 190.5 and now.muted
+  })
+}
+
+test "a bad transfer is refused, and changes nothing" with scenarios {
+  with_speedup(1000, () => {
+    for line in ["transfer", "transfer 1 2"] {
+      expect ask("a", line) == "error no_reel no reel is loaded"
+    }
+
+    expect ask("a", load_marked) == "ok"
+    rest = finish("transfer 30000 40000")
+    for argument in ["5 5", "9 5", "5", "1.5 9", "-1 9", "1 2 3", "0 5000001"] {
+      expect ask("a", "transfer {argument}")
+        == "error bad_argument use transfer [FROM TO], in whole millimetres, with FROM below TO"
+    }
+
+    expect ask("a", "transfer 0 360001") == "error past_end that cue is past the end of the tape"
+    expect status() == rest
+    expect finish("transfer 359000 360000").true_position_mm > 359_999
+  })
+}
+
 test "a shutdown doesn't wait for a caller, or for the tape" with scenarios {
   with_server(() => {
     expect ask("a", load_plain) == "ok"

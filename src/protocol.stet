@@ -1,10 +1,19 @@
 // The lines that callers send, and the lines that they get back. README.md describes both.
 import json
+import ./passage { Passage }
 import ./reel { Millimetres, Reel }
 import ./transport { Order }
 import ./units { Direction, SpeedMmPerSecond, max_speed, max_speed_mm_s, um_per_mm }
 
-pub type Request = load(Reel) | unload | describe | status | passes | give(Order) | wait(Duration)
+pub type Request =
+  | load(Reel)
+  | unload
+  | describe
+  | status
+  | passes
+  | give(Order)
+  | transfer_whole_tape
+  | wait(Duration)
 
 // Why a line isn't a request.
 pub type BadLine = unknown_command | bad_argument(Text)
@@ -12,6 +21,7 @@ pub type BadLine = unknown_command | bad_argument(Text)
 const max_wait_seconds = 3600
 
 const locate_usage = "use locate MM, in whole millimetres from the start of the tape"
+const transfer_usage = "use transfer [FROM TO], in whole millimetres, with FROM below TO"
 const wait_usage = "use wait [SECONDS], from 0 to {max_wait_seconds}"
 const wind_usage = "use wind forward|back [MM_PER_SECOND], from 1 to {max_speed_mm_s}"
 
@@ -28,6 +38,7 @@ pub fn parse(line: [u8]) -> Request fails BadLine {
     "stop" => without_argument(:give(:stop), argument)
     "wind" => :give(parse_wind(argument) else fail BadLine.bad_argument(wind_usage))
     "locate" => :give(parse_locate(argument) else fail BadLine.bad_argument(locate_usage))
+    "transfer" => parse_transfer(argument) else fail BadLine.bad_argument(transfer_usage)
     "wait" => :wait(parse_wait(argument) else fail BadLine.bad_argument(wait_usage))
     else => fail BadLine.unknown_command
   }
@@ -57,6 +68,18 @@ fn parse_wind(argument: [u8]) -> Order? {
 fn parse_locate(argument: [u8]) -> Order? {
   cue_mm = try Millimetres.of(try argument.parse_digits(10))
   :locate(cue_mm * um_per_mm)
+}
+
+fn parse_transfer(argument: [u8]) -> Request? {
+  match (try argument.utf8()).words().list() {
+    [] => :transfer_whole_tape
+    [from, to] => {
+      from_mm = try Millimetres.of(try from.parse_digits(10))
+      to_mm = try Millimetres.of(try to.parse_digits(10))
+      if from_mm < to_mm { :give(:transfer(Passage { from_mm, to_mm })) } else { none }
+    }
+    else => none
+  }
 }
 
 fn parse_wait(argument: [u8]) -> Duration? {

@@ -1,5 +1,9 @@
 test "no line makes the parser panic" (command: Text, argument: List<u8>) {
-  _ = parse(concat([each(command[..], "load", "wind", "locate", "wait"), " ", argument])) catch _ {}
+  _ = parse(concat([
+    each(command[..], "load", "wind", "locate", "transfer", "wait"),
+    " ",
+    argument,
+  ])) catch _ {}
 }
 
 fn is_request(line: Str) -> Bool {

@@ -4,6 +4,7 @@ must only panic explicitly
 
 import shared_state { SharedState, Tx }
 import tasks
+import ./passage { Passage }
 import ./reel { Reel }
 import ./report { Status }
 import ./transport { Order, Transport }
@@ -79,9 +80,15 @@ pub fn State.unload(edit self) {
 }
 
 pub fn State.give(edit self, edit tx: Tx, order: Order) {
-  // Any order is taken just as it's given, unless it's for a cue that isn't on the tape.
+  // Any order is taken just as it's given, unless it's for a cue or a passage that isn't on the
+  // tape.
   claim succeeds
-    == (old @deck is some(deck) and if order is :locate(cue) { cue <= deck.reel.length_mm * 1000 })
+    == (old @deck is some(deck) and match order {
+      :locate(cue) => cue <= deck.reel.length_mm * 1000
+      :transfer(passage) => passage.to_mm <= deck.reel.length_mm
+      :stop | :play | :wind(_, _) => true
+    })
+
   claim if succeeds {
     old @deck is some(before)
       and @deck is some(after)
@@ -91,9 +98,15 @@ pub fn State.give(edit self, edit tx: Tx, order: Order) {
 
   edit deck = @deck else fail Refusal.no_reel
   if order is :locate(cue) and cue > deck.reel.length() { fail Refusal.past_end }
+  if order is :transfer(passage) and passage.end() > deck.reel.length() { fail Refusal.past_end }
   deck.give(order)
   tx.wake_all(order_given)
   @waits.answer_if_at_rest(edit tx, deck)  // A stop may cancel an order that hadn't begun.
+}
+
+pub fn State.transfer_whole_tape(edit self, edit tx: Tx) {
+  to_mm = @loaded().reel.length_mm
+  @give(edit tx, :transfer(Passage { from_mm: 0, to_mm }))
 }
 
 pub fn State.advance(edit self, edit tx: Tx, ticks: Size) {

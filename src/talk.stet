@@ -58,6 +58,8 @@ fn carry_out(edit connection: listener.Connection, request: Request) -> Text {
     :load(reel) => shared_state.change(Shared, (state, _) => state.load(reel))
     :unload => shared_state.change(Shared, (state, _) => state.unload())
     :give(order) => shared_state.change(Shared, (state, tx) => state.give(edit tx, order))
+    :transfer_whole_tape =>
+      shared_state.change(Shared, (state, tx) => state.transfer_whole_tape(edit tx))
     :describe => return ask_deck(deck => deck.reel)
     :status => return ask_deck(report.status)
     :passes => return ask_deck(report.passes)

@@ -1,25 +1,52 @@
-// How far a transfer has got. It only ever sees the deck's estimate, and never the true position.
+// How far a transfer has got, and how its passage has sounded. It only ever sees the deck's
+// estimate, and never the true position.
+//
+// A millimetre is logged once the deck is sure that all of it has gone by. It gets the worst sound
+// of any tick that may have touched it, and is never changed after that.
 must only panic explicitly
 
 import ./passage { Passage }
-import ./units { Span, Speed }
+import ./reel { Millimetres }
+import ./units { Span, Speed, um_per_mm }
 
 // A transfer is `cueing` while it winds to its run-up, and `done` from the start of its run-out.
 pub type Stage = cueing | playing | done | interrupted
 
-pub type Transfer { pub readonly passage: Passage, pub readonly stage: Stage = :cueing }
+pub type Sound = clean | off_pitch | muted
+
+// `began` is when the change of sound was, in ticks from the start of the passage.
+pub data Part { from_mm: Millimetres, to_mm: Millimetres, sound: Sound, began: Size }
+
+// A spell of bad sound, which may have touched any tape short of `to_mm` that isn't logged yet.
+data Flaw { began: Size, to_mm: Millimetres }
+
+pub type Transfer {
+  pub readonly passage: Passage,
+  pub readonly stage: Stage = :cueing,
+  pub readonly parts: List<Part> = [],
+  ticks: Size = 0,  // since the start of the passage
+  muted: Flaw? = none,
+  off_pitch: Flaw? = none,
+  clean_began: Size = 0,
+}
 
 pub fn Transfer.new(passage: Passage) -> Transfer { Transfer { passage } }
+
+pub fn Transfer.logged_to_mm(self) -> Millimetres { @parts.last()?.to_mm else @passage.from_mm }
 
 pub fn Transfer.interrupt(edit self) {
   if @stage is :cueing | :playing { @stage = :interrupted }
 }
 
-// The tape has stopped at its run-up.
-pub fn Transfer.begin_play(edit self) {
+// The tape has stopped at its run-up. At the start of the tape, that may be a sliver into the
+// passage, which then counts with the slow start beside it.
+pub fn Transfer.begin_play(edit self, heads: Span) {
   proved require @stage is :cueing
 
   @stage = :playing
+  if heads.high > @passage.start() {
+    @note(if heads.high < @passage.end() { :off_pitch } else { :muted }, heads)
+  }
 }
 
 // Whether a tick that ended in `heads` belongs in the copy.
@@ -28,15 +55,65 @@ pub fn Transfer.wants(self, heads: Span, speed: Speed) -> Bool {
 }
 
 // Records a tick of play that ended in `heads`.
-pub fn Transfer.record(edit self, heads: Span) {
+pub fn Transfer.record(edit self, sound: Sound, heads: Span, speed: Speed) {
   proved require @stage is :playing
 
-  if heads.low >= @passage.end() { @stage = :done }
+  // This is still the run-up, even if a wider estimate had put an earlier tick in the passage.
+  if heads.high <= @passage.start() {
+    self = Transfer { passage: @passage, stage: :playing }
+    return
+  }
+
+  if @wants(heads, speed) { @note(sound, heads) }
+  @ticks += 1
+  @log_to(min(heads.low / um_per_mm, @passage.to_mm))
 }
 
-// The tape has stopped, as near its end as the deck dares to go.
-pub fn Transfer.reach_end_of_tape(edit self) {
+// The tape has stopped as near its end as the deck dares to go. The sliver that's left counts with
+// the slow stop beside it.
+pub fn Transfer.reach_end_of_tape(edit self, heads: Span) {
   proved require @stage is :playing
 
-  @stage = :done
+  @note(if heads.low > @passage.start() { :off_pitch } else { :muted }, Span.at(@passage.end()))
+  @log_to(@passage.to_mm)
+}
+
+fn Transfer.note(edit self, sound: Sound, heads: Span) {
+  to_mm = heads.high.ceil_div(um_per_mm)
+  match sound {
+    :clean => return
+    :off_pitch => @off_pitch = Flaw { began: @off_pitch?.began else @ticks, to_mm }
+    :muted => {
+      @muted = Flaw { began: @muted?.began else @ticks, to_mm }
+      @off_pitch = none  // The mute covers all that it could have touched.
+    }
+  }
+
+  @clean_began = @ticks + 1
+}
+
+fn Transfer.log_to(edit self, to_mm: Millimetres) {
+  if @muted is some(flaw) {
+    @extend(:muted, flaw.began, min(flaw.to_mm, to_mm))
+    if flaw.to_mm < to_mm { @muted = none }
+  }
+
+  if @off_pitch is some(flaw) {
+    @extend(:off_pitch, flaw.began, min(flaw.to_mm, to_mm))
+    if flaw.to_mm < to_mm { @off_pitch = none }
+  }
+
+  @extend(:clean, @clean_began, to_mm)
+  if to_mm == @passage.to_mm { @stage = :done }
+}
+
+fn Transfer.extend(edit self, sound: Sound, began: Size, to_mm: Millimetres) {
+  from_mm = @logged_to_mm()
+  if to_mm <= from_mm { return }
+
+  if edit @parts.last() is some(part) and part.sound == sound {
+    part.to_mm = to_mm
+  } else {
+    @parts.push(Part { from_mm, to_mm, sound, began: if @parts.is_empty() { 0 } else { began } })
+  }
 }

@@ -16,7 +16,7 @@ import ./passage { Passage }
 import ./reel { Reel }
 import ./sensors { Readings }
 import ./tension { Acceleration }
-import ./transfer { Stage, Transfer }
+import ./transfer { Sound, Stage, Transfer }
 import ./units { Direction, Position, Span, Speed }
 import ./wear { Wear }
 
@@ -216,7 +216,7 @@ fn Transport.stage(self) -> Stage? { @transfer?.stage }
 
 fn Transport.end_transfer_if_out_of_tape(edit self) {
   if @stage() != Stage.playing or @allowed_speed(@demand()) > 0 { return }
-  if edit @transfer is some(latest) { latest.reach_end_of_tape() }
+  if edit @transfer is some(latest) { latest.reach_end_of_tape(@estimate) }
 }
 
 fn Transport.demand(self) -> Demand {
@@ -279,7 +279,7 @@ fn Transport.engage(edit self) {
   demand = @demand()
   if @allowed_speed(demand) == 0 {
     if edit @transfer is some(latest) and latest.stage is :cueing {
-      latest.begin_play()
+      latest.begin_play(@estimate)
     } else {
       @order = :stop
     }
@@ -367,7 +367,8 @@ fn Transport.roll(edit self, speed: Speed) {
     and is_wanted
     and not @reel.is_restricted_within(earliest, @estimate.high)
   if speed > 0 and edit @transfer is some(latest) and latest.stage is :playing {
-    latest.record(@estimate)
+    heard = if speed == @reel.play_speed() { Sound.clean } else { Sound.off_pitch }
+    latest.record(if @is_audible { heard } else { :muted }, @estimate, speed)
   }
 
   if speed == 0 { @mode = :settling(settling_ticks) }

@@ -4,7 +4,7 @@ import json
 import net
 import tasks
 import server/scenarios { checkpoint, send_sigterm, wait, write_bytes, write_bytes_until }
-import ./report { Status, Thousandths }
+import ./report { LoggedPart, Status, Thousandths, TransferLog }
 
 fn with_server(scenario: fn()) { with_speedup(1, scenario) }
 
@@ -604,11 +604,24 @@ fn finish(order: Str) -> Status {
   status_in(ask_patiently("a", "wait"))
 }
 
+fn log() -> TransferLog {
+  reply = ask("observer", "log")
+  json.decode<TransferLog>(reply.trim_prefix("ok ")) catch _ { panic("not a log: {reply}") }
+}
+
+fn summary(now: TransferLog) -> Text {
+  "{now.from_mm}-{now.to_mm} {now.state}" + now.parts.map(part => " {part.kind.name}").join("")
+}
+
+const clean_log = `ok {"from_mm":30000,"to_mm":40000,"state":"done",`
+  + `"parts":[{"from_mm":30000,"to_mm":40000,"kind":"clean","at_s":0.000}]}`
+
 test "a transfer runs over its passage once, and comes to rest just after it" with scenarios {
   with_speedup(1000, () => {
     expect ask("a", load_marked) == "ok"
     rest = finish("transfer 30000 40000")
     expect rest.order == "stop" and 40_000 <= rest.true_position_mm <= 40_120
+    expect ask("b", "log") == clean_log
     expect ask("a", "passes")
       == `ok [{"from_mm":0,"to_mm":41000,"passes":1},{"from_mm":41000,"to_mm":360000,"passes":0}]`
   })
@@ -618,6 +631,7 @@ test "a reel that's slow to brake gets the run-up and run-out that it needs" wit
   with_speedup(1000, () => {
     expect ask("a", `load {"length_mm":360000,"play_ips":30,"max_tension_mn":100}`) == "ok"
     _ = finish("transfer 100000 101000")
+    expect summary(log()) == "100000-101000 done clean"
     expect ask("a", "passes")
       == `ok [{"from_mm":0,"to_mm":105000,"passes":1},{"from_mm":105000,"to_mm":360000,"passes":0}]`
   })
@@ -639,6 +653,7 @@ test "a transfer takes over from a wind, and is one order until its last stop" w
 
     expect was_heard and now.mode == "stopped" and 2000 <= now.true_position_mm <= 2120
     expect status_in(write_bytes("b", "", 1s).bytes().utf8_lossy()) == now
+    expect summary(log()) == "1000-2000 done clean"
   })
 }
 
@@ -653,7 +668,7 @@ test "the status is muted as soon as a transfer replaces play" with scenarios {
 
 test "a bad transfer is refused, and changes nothing" with scenarios {
   with_speedup(1000, () => {
-    for line in ["transfer", "transfer 1 2"] {
+    for line in ["transfer", "transfer 1 2", "log"] {
       expect ask("a", line) == "error no_reel no reel is loaded"
     }
 
@@ -665,8 +680,96 @@ test "a bad transfer is refused, and changes nothing" with scenarios {
     }
 
     expect ask("a", "transfer 0 360001") == "error past_end that cue is past the end of the tape"
-    expect status() == rest
+    expect ask("a", "log 1") == "error bad_argument this command takes no argument"
+    expect status() == rest and ask("a", "log") == clean_log
     expect finish("transfer 359000 360000").true_position_mm > 359_999
+  })
+}
+
+test "the log shows where play was slowed or muted, and when" with scenarios {
+  with_speedup(1000, () => {
+    expect ask("a", load_marked) == "ok"
+    _ = finish("transfer 10000 130000")
+    expect summary(log()) == "10000-130000 done clean off_pitch clean muted clean"
+    parts = log().parts
+    expect 19_980 <= parts[1].from_mm <= 19_995 and 22_001 <= parts[1].to_mm <= 22_020
+    expect 89_995 <= parts[3].from_mm <= 90_000 and 120_000 <= parts[3].to_mm <= 120_005
+    for index, ms in [0, 52_400, 72_600, 429_500, 587_000] {
+      expect (parts[index].at_s.units - ms).abs() <= 200
+    }
+  })
+}
+
+test "a transfer of the whole tape is off pitch at its ends, and at a splice" with scenarios {
+  with_speedup(1000, () => {
+    expect ask("a", `load {"length_mm":10000,"play_ips":30,"splices_mm":[5000]}`) == "ok"
+    _ = finish("transfer")
+    expect summary(log()) == "0-10000 done off_pitch clean off_pitch clean off_pitch"
+    parts = log().parts
+    expect parts[0].from_mm == 0 and parts[0].to_mm < 250
+    expect 4750 <= parts[2].from_mm <= 4950 and 5050 <= parts[2].to_mm <= 5250
+    expect parts[4].from_mm > 9750 and parts[4].to_mm == 10_000
+  })
+}
+
+test "restricted tape is logged as muted, and so is the tape just beside it" with scenarios {
+  with_speedup(1000, () => {
+    expect ask("a", load_marked) == "ok"
+    _ = finish("transfer 100000 110000")
+    expect summary(log()) == "100000-110000 done muted"
+    _ = finish("transfer 120000 125000")
+    expect summary(log()) == "120000-125000 done muted clean"
+    parts = log().parts
+    expect parts[0].from_mm == 120_000 and 120_001 <= parts[0].to_mm <= 120_005
+    expect parts[1].from_mm == parts[0].to_mm and parts[1].to_mm == 125_000
+  })
+}
+
+test "an interrupted log ends where the transfer had got to, and grows no further" with scenarios {
+  with_server(() => {
+    expect ask("a", load_marked + "\ntransfer 1000 15000\nlog")
+      == "ok\nok\n" + `ok {"from_mm":1000,"to_mm":15000,"state":"running","parts":[]}`
+    wait(5s)
+    expect ask("b", "locate 360001").starts_with("error past_end ")  // This isn't an order.
+    expect summary(log()) == "1000-15000 running clean"
+
+    rest = finish("stop").true_position_mm
+    stopped = log()
+    expect summary(stopped) == "1000-15000 interrupted clean" and stopped.parts[0].from_mm == 1000
+    expect 0 <= rest.units - stopped.parts[0].to_mm * 1000 <= 30_000
+
+    expect ask("a", "play") == "ok"
+    wait(1s)
+    expect finish("stop").true_position_mm > rest + 100 and log() == stopped
+  })
+}
+
+test "the log lasts through other orders, until the reel comes off" with scenarios {
+  with_speedup(1000, () => {
+    no_transfer = "error no_transfer this reel has had no transfer since it was loaded"
+    expect ask("a", load_marked + "\nlog") == "ok\n{no_transfer}"
+    for order in ["transfer 30000 40000", "locate 29000", "play", "wind back", "stop"] {
+      _ = finish(order)
+      expect ask("b", "log") == clean_log
+    }
+
+    expect ask("a", "unload\n{load_marked}\nlog") == "ok\nok\n{no_transfer}"
+  })
+}
+
+test "callers who transfer at once all get the log of the same one" with scenarios {
+  with_speedup(10, () => {
+    expect ask("a", load_plain) == "ok"
+    logs = simulate(only: [], () => tasks.map_index(3, i => {
+      expect ask("caller-{i}", "transfer {i + 1}0000 {i + 1}1000") == "ok"
+      _ = ask_patiently("caller-{i}", "wait")
+      ask("caller-{i}", "log")
+    }))
+
+    expect logs.all(reply => reply == ask("a", "log"))
+    from_mm = log().from_mm
+    expect [10_000, 20_000, 30_000].has(from_mm)
+    expect log().parts == [LoggedPart { from_mm, to_mm: from_mm + 1000, kind: :clean, at_s: 0 }]
   })
 }
 

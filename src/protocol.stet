@@ -11,6 +11,7 @@ pub type Request =
   | describe
   | status
   | passes
+  | log
   | give(Order)
   | transfer_whole_tape
   | wait(Duration)
@@ -34,6 +35,7 @@ pub fn parse(line: [u8]) -> Request fails BadLine {
     "describe" => without_argument(:describe, argument)
     "status" => without_argument(:status, argument)
     "passes" => without_argument(:passes, argument)
+    "log" => without_argument(:log, argument)
     "play" => without_argument(:give(:play), argument)
     "stop" => without_argument(:give(:stop), argument)
     "wind" => :give(parse_wind(argument) else fail BadLine.bad_argument(wind_usage))

@@ -6,6 +6,7 @@ import ./history
 import ./pack
 import ./reel { Reel }
 import ./sensors { Spin }
+import ./transfer { Sound, Transfer }
 import ./transport { Transport }
 import ./units { Position, ticks_per_second, um_per_mm }
 import ./wear { stretch_length }
@@ -133,5 +134,29 @@ spec fn covers(ranges: [Passes], end_mm: Int) -> Bool {
 spec fn gives_counts(ranges: [Passes], per_metre: [Size]) -> Bool {
   every range in ranges {
     every mm in range.from_mm..range.to_mm { per_metre.get(mm / 1000) == range.passes }
+  }
+}
+
+pub data TransferLog { from_mm: Int, to_mm: Int, state: Text, parts: List<LoggedPart> }
+
+pub data LoggedPart { from_mm: Int, to_mm: Int, kind: Sound, at_s: Thousandths }
+
+pub TransferLog is Json
+
+pub fn log(transfer: Transfer) -> TransferLog {
+  TransferLog {
+    from_mm: transfer.passage.from_mm,
+    to_mm: transfer.passage.to_mm,
+    state: match transfer.stage {
+      :cueing | :playing => "running"
+      :done => "done"
+      :interrupted => "interrupted"
+    },
+    parts: transfer.parts.map(part => LoggedPart {
+      from_mm: part.from_mm,
+      to_mm: part.to_mm,
+      kind: part.sound,
+      at_s: Thousandths.units(part.began * (1000 / ticks_per_second)),
+    }),
   }
 }

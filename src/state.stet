@@ -7,6 +7,7 @@ import tasks
 import ./passage { Passage }
 import ./reel { Reel }
 import ./report { Status }
+import ./transfer { Transfer }
 import ./transport { Order, Transport }
 import ./waits { WaitId, Waits }
 
@@ -49,6 +50,7 @@ pub table Refusal | message: Str {
   too_heavy       | "these reels can't be moved within that tension"
   moving          | "stop the tape first"
   past_end        | "that cue is past the end of the tape"
+  no_transfer     | "this reel has had no transfer since it was loaded"
 }
 
 pub fn new() -> SharedState<State> { shared_state.new(State {}) }
@@ -56,6 +58,10 @@ pub fn new() -> SharedState<State> { shared_state.new(State {}) }
 pub fn is_at_rest() -> Bool { shared_state.read(Shared, state => state.is_at_rest()) }
 
 pub fn State.loaded(self) -> read Transport { @deck else fail Refusal.no_reel }
+
+pub fn State.latest_transfer(self) -> read Transfer {
+  @loaded().transfer else fail Refusal.no_transfer
+}
 
 fn State.is_at_rest(self) -> Bool { @deck?.is_at_rest() else true }
 

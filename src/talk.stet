@@ -63,6 +63,7 @@ fn carry_out(edit connection: listener.Connection, request: Request) -> Text {
     :describe => return ask_deck(deck => deck.reel)
     :status => return ask_deck(report.status)
     :passes => return ask_deck(report.passes)
+    :log => return ok_reply(shared_state.read(Shared, state => report.log(state.latest_transfer())))
     :wait(limit) => return wait_for_rest(edit connection, limit)
   }
 

@@ -1,3 +1,4 @@
+import arrays
 import ./reel { Fragile, HubDiameter, Inertia, PlaySpeed, Restricted, Tension, Thickness, Width }
 import ./units { max_speed, ticks_per_second }
 
@@ -343,4 +344,144 @@ test "whatever came before, a play or a wind comes to rest at its end of the tap
   deck.finish(order, _ => {})
   left = if wind == Direction.back { deck.position } else { make.length_mm * 1000 - deck.position }
   expect left <= 2 * deck.estimate.reach() + 1 and deck.estimate.reach() <= 10_000
+}
+
+// ## Transfers, checked against what really happened to the tape
+
+// One tick of a transfer's play. `doubt` is twice the uncertainty at its start, and `reported` is
+// the estimate at its end.
+data Played { from: Int, to: Int, sound: Sound, doubt: Int, reported: Span }
+
+// Runs a transfer to its end, and returns each tick from the start of the run-up.
+fn Transport.transfer_and_watch(edit self, passage: Passage) -> List<Played> {
+  var played = List<Played>(), doubt = 0, has_stopped = @mode is :stopped
+  @finish(:transfer(passage), now => {
+    if now.mode is :stopped { has_stopped = true }
+    if has_stopped and now.mode is :playing and now.speed > 0 {
+      heard = if now.speed == now.reel.play_speed() { Sound.clean } else { Sound.off_pitch }
+      sound = if now.is_audible { heard } else { Sound.muted }
+      from = now.position - now.speed
+      played.push(Played { from, to: now.position, sound, doubt, reported: now.estimate })
+    }
+
+    doubt = 2 * now.estimate.reach()
+    if now.is_audible {
+      expect has_stopped and passage.from_mm * 1000 - doubt <= now.position
+      expect now.position - now.speed <= passage.to_mm * 1000 + doubt
+    }
+
+    latest = now.transfer else panic("it was given")
+    if latest.stage is :playing and latest.parts.last() is some(part) {
+      expect 0 <= now.position - part.to_mm * 1000 <= doubt + 1000
+    }
+  })
+
+  played
+}
+
+// Whether a speed limit or an end of the tape is near enough to keep this tick from play speed.
+fn Transport.is_held_back(self, tick: Played) -> Bool {
+  near = @braking_distance() + 2 * @reel.play_speed() + tick.doubt + 20_000
+  (low, high) = (tick.from - near, tick.to + near)
+  mm_per_second = @reel.play_speed() / 8
+  low <= 0
+    or high >= @reel.length()
+    or @reel.fragile.any(stretch => {
+      stretch.max_speed_mm_s <= mm_per_second
+        and stretch.from_mm * 1000 <= high
+        and low <= stretch.to_mm * 1000
+    })
+    or @reel.splices_mm.any(splice => {
+      @reel.splice_speed_mm_s <= mm_per_second and low - 50_000 <= splice * 1000 <= high + 50_000
+    })
+}
+
+fn Transport.check_motion(self, passage: Passage, played: [Played]) {
+  (start, end) = (passage.from_mm * 1000, passage.to_mm * 1000)
+  first = played[0]
+  expect first.from <= max(start, first.doubt + 1)
+  expect @position >= min(end, @reel.length() - 2 * @estimate.reach() - 1)
+  expect max(start - first.from, @position - end) <= @braking_distance() + 100_000
+  for index, tick in played {
+    if index > 0 { expect tick.from == played[index - 1].to }
+    if start < tick.to and tick.from < end and tick.to - tick.from != @reel.play_speed() {
+      expect @is_held_back(tick)
+    }
+  }
+}
+
+fn Transport.check_log(self, passage: Passage, played: [Played]) {
+  latest = @transfer else panic("it was given")
+  parts = latest.parts
+  expect latest.stage is :done and parts[0].began == 0
+  expect parts[0].from_mm == passage.from_mm and parts[parts.size - 1].to_mm == passage.to_mm
+
+  // No tape is logged as better than it sounded.
+  for part in parts {
+    expect part.from_mm < part.to_mm
+    for tick in played {
+      if part.from_mm * 1000 < tick.to and tick.from < part.to_mm * 1000 {
+        expect Int(tick.sound) <= Int(part.sound)
+      }
+    }
+  }
+
+  // Each edge is near a real change to that sound, which came at the time that's logged.
+  last_short = played.find_last_where(tick => tick.reported.high <= passage.from_mm * 1000)
+  first = (last_short else -1) + 1
+  for index in 1..parts.size {
+    part = parts[index]
+    expect part.from_mm == parts[index - 1].to_mm and part.sound != parts[index - 1].sound
+    expect part.began > parts[index - 1].began
+
+    (before, tick) = (played[first + part.began - 1], played[first + part.began])
+    expect tick.sound == part.sound and before.sound != part.sound
+    expect (tick.from - part.from_mm * 1000).abs() <= tick.doubt + 1000
+  }
+}
+
+fn Transport.check_transfer(edit self, passage: Passage) {
+  played = @transfer_and_watch(passage)
+  @check_motion(passage, played)
+  @check_log(passage, played)
+}
+
+test "whatever came before, a transfer plays its passage and logs what really happened" (
+  make: Make,
+  requests: [(Request, Ticks); 3],
+  ends: (Percent, Percent),
+) {
+  var deck = make.after(requests) else return
+  from_mm = min(make.place(min(ends.0, ends.1)), make.length_mm - 1)
+  to_mm = max(make.place(max(ends.0, ends.1)), from_mm + 1)
+  deck.check_transfer(Passage { from_mm, to_mm })
+}
+
+type Offset = Int where 0 <= it <= 400
+type Crawl = Int where 5 <= it <= 60
+
+test "a transfer does as well where the deck is least sure, after a crawl on the longest reel" (
+  play_ips: PlaySpeed,
+  thickness_um: Thickness,
+  place: Percent,
+  max_speed_mm_s: Crawl,
+  marks: [(Offset, Offset); 3],
+) {
+  // The deck starts 400 mm into an 800 mm window, which may be at either end of the tape.
+  base = (5_000_000 - 800) * place / 100
+  spans = arrays.map(marks, ((from, size)) => (base + from, base + from + size))
+  reel = Reel {
+    length_mm: 5_000_000,
+    thickness_um,
+    hub_diameter_mm: 150,
+    max_tension_mn: 20_000,
+    play_ips,
+    fragile: [Fragile { from_mm: spans[0].0, to_mm: spans[0].1, max_speed_mm_s }],
+    restricted: [Restricted { from_mm: spans[1].0, to_mm: spans[1].1 }],
+  }
+
+  position = (base + 400) * 1000
+  var deck = Transport { ..threaded(reel), position, estimate: Span.at(position) }
+  (from_mm, to_mm) = spans[2]
+  deck.check_transfer(Passage { from_mm, to_mm: max(to_mm, from_mm + 1) })
 }

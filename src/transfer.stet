@@ -34,8 +34,10 @@ pub fn Transfer.new(passage: Passage) -> Transfer { Transfer { passage } }
 
 pub fn Transfer.logged_to_mm(self) -> Millimetres { @parts.last()?.to_mm else @passage.from_mm }
 
+pub fn Transfer.is_running(self) -> Bool { @stage is :cueing | :playing }
+
 pub fn Transfer.interrupt(edit self) {
-  if @stage is :cueing | :playing { @stage = :interrupted }
+  if @is_running() { @stage = :interrupted }
 }
 
 // The tape has stopped at its run-up. At the start of the tape, that may be a sliver into the
@@ -64,8 +66,10 @@ pub fn Transfer.record(edit self, sound: Sound, heads: Span, speed: Speed) {
     return
   }
 
-  if @wants(heads, speed) { @note(sound, heads) }
+  is_flawed = sound is not :clean and @wants(heads, speed)
+  if is_flawed { @note(sound, heads) }
   @ticks += 1
+  if is_flawed { @clean_began = @ticks }
   @log_to(min(heads.low / um_per_mm, @passage.to_mm))
 }
 
@@ -81,15 +85,13 @@ pub fn Transfer.reach_end_of_tape(edit self, heads: Span) {
 fn Transfer.note(edit self, sound: Sound, heads: Span) {
   to_mm = heads.high.ceil_div(um_per_mm)
   match sound {
-    :clean => return
+    :clean => {}
     :off_pitch => @off_pitch = Flaw { began: @off_pitch?.began else @ticks, to_mm }
     :muted => {
       @muted = Flaw { began: @muted?.began else @ticks, to_mm }
       @off_pitch = none  // The mute covers all that it could have touched.
     }
   }
-
-  @clean_began = @ticks + 1
 }
 
 fn Transfer.log_to(edit self, to_mm: Millimetres) {

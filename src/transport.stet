@@ -89,6 +89,21 @@ pub type Transport {
     }
   }
 
+  // A transfer only runs under its own order, and plays with no wind in between.
+  claim match @order {
+    :transfer(passage) => @transfer is some(latest) and latest.passage == passage
+    else => not @is_transferring()
+  }
+
+  claim if @stage() == Stage.playing { @mode is not :winding }
+
+  // **A transfer lets nothing be heard outside its passage,** beyond twice the uncertainty and one
+  // tick's travel.
+  claim if @order is :transfer(passage) and @is_audible {
+    passage.from_mm * 1000 - 2 * @estimate.reach() < @position
+      and @position - @speed < passage.to_mm * 1000 + 2 * @estimate.reach()
+  }
+
   claim @wear.passes.size == @reel.length().ceil_div(wear.stretch_length)
 
   // It's never too late to brake, and braking is safe anywhere on the tape.
@@ -202,7 +217,7 @@ pub fn Transport.tick(edit self) {
     :playing | :winding => @roll(@next_speed())
   }
 
-  if @speed == 0 { @end_transfer_if_out_of_tape() }
+  if @speed == 0 and @is_transferring() and @allowed_speed(@demand()) == 0 { @move_transfer_on() }
 }
 
 // Whether the order calls for sound, in a tick of play from here to `to`.
@@ -214,9 +229,16 @@ spec fn Transport.should_sound(self, to: Int) -> Bool {
 
 fn Transport.stage(self) -> Stage? { @transfer?.stage }
 
-fn Transport.end_transfer_if_out_of_tape(edit self) {
-  if @stage() != Stage.playing or @allowed_speed(@demand()) > 0 { return }
-  if edit @transfer is some(latest) { latest.reach_end_of_tape(@estimate) }
+fn Transport.is_transferring(self) -> Bool { @transfer?.is_running() else false }
+
+// The tape is still, and has no further to go in this stage of its transfer.
+fn Transport.move_transfer_on(edit self) {
+  edit latest = @transfer else return
+  if latest.stage is :playing {
+    latest.reach_end_of_tape(@estimate)
+  } else if latest.stage is :cueing and @mode is :stopped {
+    latest.begin_play(@estimate)
+  }
 }
 
 fn Transport.demand(self) -> Demand {
@@ -270,20 +292,14 @@ fn Transport.allowed_speed(self, demand: Demand) -> Speed {
   min(demand.speed, governor.top_speed(@reel, @estimate, demand.direction, @braking))
 }
 
-// Starts on the order. If there's no further to go, that ends it, unless it's a transfer that has
-// just reached its run-up.
+// Starts on the order, or ends it if there's no further to go and no stage of a transfer is left.
 fn Transport.engage(edit self) {
   proved require @mode is :stopped
 
   @stand_still()
   demand = @demand()
   if @allowed_speed(demand) == 0 {
-    if edit @transfer is some(latest) and latest.stage is :cueing {
-      latest.begin_play(@estimate)
-    } else {
-      @order = :stop
-    }
-
+    if not @is_transferring() { @order = :stop }
     return
   }
 

@@ -485,3 +485,26 @@ test "a transfer does as well where the deck is least sure, after a crawl on the
   (from_mm, to_mm) = spans[2]
   deck.check_transfer(Passage { from_mm, to_mm: max(to_mm, from_mm + 1) })
 }
+
+test "a run-up isn't too long, even where a long crawl has left the deck over 20 mm unsure" {
+  fragile = Fragile { from_mm: 2_400_000, to_mm: 2_600_000, max_speed_mm_s: 7 }
+  reel = Reel {
+    length_mm: 5_000_000,
+    thickness_um: 100,
+    hub_diameter_mm: 150,
+    max_tension_mn: 20_000,
+    fragile: [fragile],
+  }
+
+  position = 2_500_000_000
+  var deck = Transport { ..threaded(reel), position, estimate: Span.at(position) }
+  deck.give(:wind(each(Direction.all), max_speed))
+  for _ in 0..200_000 {
+    if deck.estimate.reach() > 20_000 { break }
+    deck.tick()
+  }
+
+  expect deck.estimate.reach() > 20_000
+  from_mm = deck.position / 1000 + 100
+  deck.check_transfer(Passage { from_mm, to_mm: from_mm + 100 })
+}

@@ -4,7 +4,7 @@ part of transport
 
 // **The deck doesn't steer by the true position.** Take two decks that know the same things,
 // wherever their tapes really are. They drive their tapes alike in the next tick. If their sensors
-// then read alike, they still know the same things, and so they also mute alike.
+// then read alike, they still know the same things, and so they also mute and log alike.
 pub fn steers_by_its_sensors(edit one: Transport, edit other: Transport) -> ProofOnly<Bool> {
   proved require knows_the_same(one, other)
   claim result
@@ -32,6 +32,7 @@ spec fn knows_the_same(one: Transport, other: Transport) -> Bool {
     and one.counter == other.counter
     and one.estimate == other.estimate
     and one.is_audible == other.is_audible
+    and identical(one.transfer, other.transfer)
 }
 
 // Why the tape always settles: what each mode implies about the moves of the last 200 ms.

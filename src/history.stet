@@ -1,8 +1,9 @@
 // What the tape has really been through since it was threaded, with one move for each 8 ms tick.
 // Only proofs keep this record, so it takes no time or memory.
+import ./units { Span }
 
-// A tick in which the tape stands still is a move too.
-pub data Move { from: Int, to: Int, is_play: Bool }
+// A tick in which the tape stands still is a move too. `estimate` is the deck's, after the move.
+pub data Move { from: Int, to: Int, is_play: Bool, is_heard: Bool, estimate: Span }
 
 // Whether the moves join up, from the start of the tape to `position`.
 pub spec fn leads_to(moves: [Move], position: Int) -> Bool {
@@ -14,6 +15,27 @@ pub spec fn leads_to(moves: [Move], position: Int) -> Bool {
 // How often the micrometre of tape that begins at `point` has passed the heads.
 pub spec fn passes_of(moves: [Move], point: Int) -> Int {
   moves.count(move => min(move.from, move.to) <= point < max(move.from, move.to))
+}
+
+// Whether the micrometre of tape that begins at `point` has been heard, going forward at `speed`.
+pub spec fn was_heard_at(moves: [Move], point: Int, speed: Int) -> Bool {
+  any move in moves {
+    move.is_heard and move.from <= point < move.to and move.to - move.from == speed
+  }
+}
+
+// Whether that micrometre has been played, or is in a sliver that the deck couldn't reach. That's
+// the tape beyond the heads, when they've stopped and may be within a micrometre of that end.
+pub spec fn was_played_or_out_of_reach(moves: [Move], point: Int, length: Int) -> Bool {
+  any move in moves {
+    if not move.is_still() {
+      move.is_play and move.from <= point < move.to
+    } else if point < move.to {
+      move.estimate.low <= 1
+    } else {
+      move.estimate.high >= length - 1
+    }
+  }
 }
 
 // Whether the tape has always stood still for 200 ms between winding and play, and before it

@@ -151,6 +151,17 @@ pub data LoggedPart { from_mm: Int, to_mm: Int, kind: Sound, at_s: Thousandths }
 pub TransferLog is Json
 
 pub fn log(transfer: Transfer) -> TransferLog {
+  // Callers get just the parts that were logged, and `done` only when they cover the passage.
+  claim result.from_mm == transfer.passage.from_mm and result.to_mm == transfer.passage.to_mm
+  claim (result.state == "done") == (result.parts.last()?.to_mm == result.to_mm)
+  claim result.parts.size == transfer.parts.size and every i, part in transfer.parts {
+    told = result.parts[i]
+    told.from_mm == part.from_mm
+      and told.to_mm == part.to_mm
+      and told.kind == part.sound
+      and told.at_s.units == part.began * 8
+  }
+
   TransferLog {
     from_mm: transfer.passage.from_mm,
     to_mm: transfer.passage.to_mm,

@@ -29,10 +29,35 @@ pub type Transfer {
   off_pitch: Flaw? = none,
   clean_began: Size = 0,
 }
+  // **The parts run in order from the start of the passage,** with no gap or overlap. None is
+  // empty, and no two neighbours sound the same.
+  claim if @parts.first() is some(first) { first.from_mm == @passage.from_mm and first.began == 0 }
+  claim every part in @parts {
+    @passage.from_mm <= part.from_mm < part.to_mm <= @logged_to_mm() <= @passage.to_mm
+  }
+
+  claim every i in 1..@parts.size {
+    @parts[i].from_mm == @parts[i - 1].to_mm and @parts[i].sound != @parts[i - 1].sound
+  }
+
+  // **It's done just when the whole passage is accounted for.**
+  claim (@stage is :done) == (@logged_to_mm() == @passage.to_mm)
+  claim if @stage is :cueing { @parts.is_empty() }
 
 pub fn Transfer.new(passage: Passage) -> Transfer { Transfer { passage } }
 
 pub fn Transfer.logged_to_mm(self) -> Millimetres { @parts.last()?.to_mm else @passage.from_mm }
+
+pub spec fn Transfer.is_logged_clean(self, point: Int) -> Bool {
+  any part in @parts {
+    part.sound is :clean and part.from_mm * 1000 <= point < part.to_mm * 1000
+  }
+}
+
+// Tape from here on will be logged as clean, unless another flaw touches it.
+pub spec fn Transfer.flawless_from(self) -> Int {
+  max(@logged_to_mm(), max(@muted?.to_mm else 0, @off_pitch?.to_mm else 0)) * 1000
+}
 
 pub fn Transfer.is_running(self) -> Bool { @stage is :cueing | :playing }
 
@@ -95,6 +120,8 @@ fn Transfer.note(edit self, sound: Sound, heads: Span) {
 }
 
 fn Transfer.log_to(edit self, to_mm: Millimetres) {
+  proved require to_mm <= @passage.to_mm and @stage is :playing
+
   if @muted is some(flaw) {
     @extend(:muted, flaw.began, min(flaw.to_mm, to_mm))
     if flaw.to_mm < to_mm { @muted = none }
@@ -106,10 +133,11 @@ fn Transfer.log_to(edit self, to_mm: Millimetres) {
   }
 
   @extend(:clean, @clean_began, to_mm)
-  if to_mm == @passage.to_mm { @stage = :done }
 }
 
 fn Transfer.extend(edit self, sound: Sound, began: Size, to_mm: Millimetres) {
+  proved require to_mm <= @passage.to_mm and @stage is :playing | :done
+
   from_mm = @logged_to_mm()
   if to_mm <= from_mm { return }
 
@@ -118,4 +146,6 @@ fn Transfer.extend(edit self, sound: Sound, began: Size, to_mm: Millimetres) {
   } else {
     @parts.push(Part { from_mm, to_mm, sound, began: if @parts.is_empty() { 0 } else { began } })
   }
+
+  if to_mm == @passage.to_mm { @stage = :done }
 }

@@ -54,6 +54,7 @@ pub type Transport {
   pub readonly wear: Wear,
   pub readonly transfer: Transfer? = none,  // the latest one, which outlasts its order
   pub readonly moves: ProofOnly<List<Move>> = proof_only([]),
+  pub readonly transfer_moves: ProofOnly<List<Move>> = proof_only([]),  // those made for `transfer`
 }
   // Whatever method is added, the tape can't move without that being recorded, and the record is
   // never rewritten. So the rules about `moves` hold from the load onward.
@@ -104,6 +105,24 @@ pub type Transport {
       and @position - @speed < passage.to_mm * 1000 + 2 * @estimate.reach()
   }
 
+  // **All tape that's logged as clean was heard in that transfer, at exactly the play speed.**
+  claim if @transfer is some(latest) {
+    every point: Int {
+      if latest.is_logged_clean(point) {
+        history.was_heard_at(@transfer_moves, point, @reel.play_speed())
+      }
+    }
+  }
+
+  // **The log never reaches past tape that has been played,** but for a sliver at an end.
+  claim if @transfer is some(latest) {
+    every point in latest.passage.from_mm * 1000..latest.logged_to_mm() * 1000 {
+      history.was_played_or_out_of_reach(@transfer_moves, point, @reel.length())
+    }
+  }
+
+  claim @fits_unlogged_tape()
+
   claim @wear.passes.size == @reel.length().ceil_div(wear.stretch_length)
 
   // It's never too late to brake, and braking is safe anywhere on the tape.
@@ -139,13 +158,29 @@ pub fn Transport.give(edit self, order: Order) {
     order,
     is_audible: @is_audible,
     transfer: @transfer,
+    transfer_moves: @transfer_moves,
   })
 
   claim @is_audible == (old @is_audible and order is not :transfer(_))
 
+  // A transfer starts a new log. Any other order keeps the log, and interrupts it if it isn't done.
+  claim if order is :transfer(passage) {
+    @transfer is some(latest)
+      and latest.passage == passage
+      and latest.stage is :cueing
+      and @transfer_moves.is_empty()
+  } else {
+    @transfer?.parts == (old @transfer)?.parts
+      and @transfer?.passage == (old @transfer)?.passage
+      and @stage()
+        == if (old self).is_transferring() { Stage.interrupted } else { (old self).stage() }
+      and @transfer_moves == old @transfer_moves
+  }
+
   @order = order
   if order is :transfer(passage) {
     @transfer = Transfer.new(passage)
+    @transfer_moves = proof_only([])
     @is_audible = false  // A caller may ask for the status before the next tick.
   } else if edit @transfer is some(latest) {
     latest.interrupt()
@@ -155,8 +190,12 @@ pub fn Transport.give(edit self, order: Order) {
 pub fn Transport.tick(edit self) {
   // The tape moves by just its speed, on the same reel.
   claim @position == old @position + @direction.signed(@speed) and @reel == old @reel
-  claim @moves
-    == old @moves + [Move { from: old @position, to: @position, is_play: old @mode is :playing }]
+  claim @moves == old @moves + [@move_from(old @position, old @mode is :playing)]
+  claim @transfer_moves
+    == old @transfer_moves + if old @order is :transfer(_) { @moves.last_items(1) } else { [] }
+
+  // A log that's done or interrupted grows no further.
+  claim if not (old self).is_transferring() { identical(@transfer, old @transfer) }
 
   // **No fragile stretch or splice is crossed above its limit, in either direction.**
   claim governor.keeps_limits(@reel, old @position, @position)
@@ -233,6 +272,14 @@ fn Transport.is_transferring(self) -> Bool { @transfer?.is_running() else false 
 
 // The tape is still, and has no further to go in this stage of its transfer.
 fn Transport.move_transfer_on(edit self) {
+  proved require @allowed_speed(@demand()) == 0
+  proved require @transfer_moves.last() is some(move)
+    and move.is_still()
+    and move.to == @position
+    and move.estimate == @estimate
+
+  proof governor.only_an_end_stops(@reel, @estimate, @demand().direction, @braking)
+
   edit latest = @transfer else return
   if latest.stage is :playing {
     latest.reach_end_of_tape(@estimate)
@@ -266,6 +313,9 @@ fn Transport.demand_to_play(self) -> Demand {
 // The run-up has to be long enough wherever the tape may be, so it's the front of the estimate
 // that's brought to its start. If there's no room for that, the tape goes back as far as it can.
 fn Transport.demand_to_run_up(self, passage: Passage) -> Demand {
+  // It only lets the tape rest short of the passage.
+  claim if result.direction is :forward or result.speed == 0 { @estimate.high < passage.start() }
+
   cue = passage.run_up_start(@reel.play_speed(), @braking) - @estimate.reach()
   if cue <= 0 {
     return Demand { mode: :winding, direction: :back, speed: units.max_speed }
@@ -316,7 +366,13 @@ fn Transport.settle(edit self, ticks_left: Size) {
 
 fn Transport.stand_still(edit self) {
   @tension_mn = tension.at_steady_speed(@reel)
-  @moves = proof_only(@moves + [Move { from: @position, to: @position, is_play: false }])
+  spec move = @move_from(@position, false)
+  @moves = proof_only(@moves + [move])
+  if @order is :transfer(_) { @transfer_moves = proof_only(@transfer_moves + [move]) }
+}
+
+spec fn Transport.move_from(self, from: Int, is_play: Bool) -> Move {
+  Move { from, to: @position, is_play, is_heard: @is_audible, estimate: @estimate }
 }
 
 // Moves toward the allowed speed, or toward a stop if the order needs another mode or direction.
@@ -368,7 +424,6 @@ fn Transport.roll(edit self, speed: Speed) {
   spec from = @position
   @speed = speed
   @position += @direction.signed(speed)
-  @moves = proof_only(@moves + [Move { from, to: @position, is_play: @mode is :playing }])
 
   @readings = sensors.measure(@reel, @position, speed)
   @counter = @counter.checked_add(@direction.signed(@readings.counted))
@@ -382,6 +437,18 @@ fn Transport.roll(edit self, speed: Speed) {
     and speed > 0
     and is_wanted
     and not @reel.is_restricted_within(earliest, @estimate.high)
+
+  spec move = Move {
+    from,
+    to: @position,
+    is_play: @mode is :playing,
+    is_heard: @is_audible,
+    estimate: @estimate,
+  }
+
+  @moves = proof_only(@moves + [move])
+  if @order is :transfer(_) { @transfer_moves = proof_only(@transfer_moves + [move]) }
+
   if speed > 0 and edit @transfer is some(latest) and latest.stage is :playing {
     heard = if speed == @reel.play_speed() { Sound.clean } else { Sound.off_pitch }
     latest.record(if @is_audible { heard } else { :muted }, @estimate, speed)

@@ -45,3 +45,16 @@ spec fn Transport.fits_recent_moves(self) -> Bool {
     }
   }
 }
+
+// Why the log stays true as it grows: what's known of the tape that has gone by, but isn't logged.
+spec fn Transport.fits_unlogged_tape(self) -> Bool {
+  if @transfer is some(latest) and latest.stage is :playing {
+    played_to = min(@position, latest.passage.end())
+    (every point in latest.passage.start()..played_to {
+      history.was_played_or_out_of_reach(@transfer_moves, point, @reel.length())
+    })
+      and every point in latest.flawless_from()..played_to {
+        history.was_heard_at(@transfer_moves, point, @reel.play_speed())
+      }
+  }
+}

@@ -50,6 +50,8 @@ Rules 10 and 11 need the leaving to be seen, so they hold up to README.md's limi
   speed. Outside a transfer, only `speed_mm_s` shows that the pitch is off.
 - A transfer mutes the deck as soon as it's given. It always stops at its run-up, even if the tape
   was already playing toward the passage.
+- A run-up is the braking distance plus about 20 mm, and up to twice the uncertainty more. If the
+  deck were over 35 mm unsure, it would rather run up too far than miss any of the passage.
 - A transfer's log is `done` as soon as the deck is sure that TO has gone by, or has stopped at the
   end of the tape. An order during the run-out leaves it `done`.
 - `at_s` counts from the tick in which the passage may have reached the heads, which is when its

@@ -1,9 +1,9 @@
 # Archive Tape Transport
 
 A simulated reel-to-reel deck, for trying an archive's transfer software before it meets the only
-copy of a recording. Callers load a described reel over TCP, and play, wind or locate. The deck
-models the size and inertia of both reels, corrects its slipping counter from their speeds, slows
-for fragile stretches and splices, and mutes restricted passages.
+copy of a recording. Callers load a described reel over TCP, and play, wind, locate or transfer.
+The deck models the size and inertia of both reels, corrects its slipping counter from their speeds,
+slows for fragile stretches and splices, and mutes restricted passages.
 
     stet build
     tmp/main --listen 127.0.0.1:9000 --speedup 10
@@ -34,17 +34,49 @@ Each is one line, of at most 256 KiB, and gets one line back: `ok`, `ok JSON` or
 | `play` | Plays forward, to the end |
 | `wind forward`, `wind back` | Winds to that end at 5000 mm/s, or slower as in `wind back 250` |
 | `locate MM` | Winds to a cue, and stops |
+| `transfer FROM TO`, `transfer` | Plays that passage once, or the whole tape, and logs how it sounded |
 | `stop` | Brakes |
 | `wait`, `wait SECONDS` | Replies once the deck is at rest, with its status at that moment. The default and the most is 3600 |
 | `status` | Reports the fields below |
+| `log` | Reports how the latest transfer sounded |
 | `passes` | Reports how often each metre has passed the heads, joining neighbours with equal counts |
 | `describe` | Reports the reel's description, with its defaults filled in |
 
-`play`, `wind`, `locate` and `stop` reply at once, and replace the order before them.
+`play`, `wind`, `locate`, `transfer` and `stop` reply at once, and replace the order before them.
 
-The error codes are `no_reel`, `already_loaded`, `moving`, `past_end`, `too_heavy`, `timed_out` and
-`bad_argument`. After `unknown_command`, `too_long`, `full` or `caller_left`, the connection is
-closed.
+The error codes are `no_reel`, `already_loaded`, `moving`, `past_end`, `too_heavy`, `no_transfer`,
+`timed_out` and `bad_argument`. After `unknown_command`, `too_long`, `full` or `caller_left`, the
+connection is closed.
+
+### Transferring a passage
+On a fresh server, send:
+
+    load {"length_mm":360000,"fragile":[{"from_mm":20000,"to_mm":22000,"max_speed_mm_s":100}],"splices_mm":[50000],"restricted":[{"from_mm":90000,"to_mm":120000}]}
+    transfer 10000 130000
+    wait
+    log
+
+That takes 11 minutes at the default speedup. The last reply says which parts of the copy to trust:
+
+    ok {"from_mm":10000,"to_mm":130000,"state":"done","parts":[{"from_mm":10000,"to_mm":19989,"kind":"clean","at_s":0.000},{"from_mm":19989,"to_mm":22008,"kind":"off_pitch","at_s":52.440},{"from_mm":22008,"to_mm":89999,"kind":"clean","at_s":72.568},{"from_mm":89999,"to_mm":120001,"kind":"muted","at_s":429.480},{"from_mm":120001,"to_mm":130000,"kind":"clean","at_s":586.968}]}
+
+FROM and TO are whole millimetres, and FROM must be below TO. The deck winds to a run-up before
+FROM, plays through, and brakes after TO, and `wait` only answers at that last stop. So the passage
+goes by at play speed, except where a speed limit or an end of the tape prevents that. The run-up
+and run-out are muted, and each is no longer than braking from play speed takes, plus 100 mm. Sound
+may begin early and end late, by up to twice the uncertainty and one tick's travel.
+
+| Field | Meaning |
+|-|-|
+| `state` | `running`, then `done` once the whole passage has been played, or `interrupted` if another order came first |
+| `parts` | In order from FROM. They end at TO when `done`, and otherwise as far on as the deck is sure that it has played, so a later transfer can take up from there |
+| `kind` | `clean` if heard at exactly the play speed, `off_pitch` if heard at another, or `muted` |
+| `at_s` | The deck's seconds from the start of the passage to the change of sound that begins the part |
+
+Where the deck is unsure, `muted` wins over `off_pitch`, and both win over `clean`. That may move an
+edge by twice the uncertainty plus 1 mm. A sliver that the deck can't reach, at an end of the tape,
+counts with the part beside it, or else as `muted`. The log lasts until the next transfer or an
+unload, and before the first transfer, `log` gets `no_transfer`.
 
 ### Leaving during a wait
 **In a script, keep the sending side open until each `wait` has replied.** A caller that closes its
@@ -80,7 +112,7 @@ out when the `wait` ends. One `load` with many marks can be that long, so send i
 | Field | Meaning |
 |-|-|
 | `mode` | `stopped`, `playing`, `winding`, or `settling` just after a stop |
-| `order` | `play`, `wind` or `locate` until that's done, and otherwise `stop` |
+| `order` | `play`, `wind`, `locate` or `transfer` until that's done, and otherwise `stop` |
 | `position_mm`, `uncertainty_mm` | Where the deck has worked out that the tape is, and the most that it can be off by |
 | `true_position_mm` | Where the simulated tape really is, for checking your software. The deck doesn't steer by it |
 | `counter_mm` | The uncorrected counter |
@@ -98,7 +130,16 @@ true position, and times are the deck's own, before any speedup.
 - No fragile stretch is touched above its speed limit, in either direction. Nor is the tape within
   50 mm of a splice.
 - No part of a restricted passage is heard, and nor is a wind. Moving tape in play is muted only
-  where the deck's estimate touches such a passage.
+  where the deck's estimate touches such a passage, or as part of a transfer's approach, run-up or
+  run-out.
+- While the order is `transfer`, nothing is heard further outside its passage than twice the
+  reported uncertainty and one tick's travel.
+- All tape that's logged as `clean` was heard in that transfer, at exactly the play speed.
+- All tape in the log was played in that transfer, but for a sliver beyond the heads where the deck
+  stopped because it might be at an end of the tape.
+- The log's parts run in order from FROM, with no gap or overlap. None is empty, and no neighbours
+  are alike. They reach TO just when it's `done`. Once it's `done` or `interrupted`, it only changes
+  by a new transfer or an unload.
 - The modelled tension never goes over the reel's limit. It's a third of that limit, plus the force
   that changes the dragged reel's speed. The speed changes by at most 2 m/s².
 - The tape never runs off either reel.
@@ -109,11 +150,12 @@ true position, and times are the deck's own, before any speedup.
 - A locate that isn't replaced only ends at its cue, to within half a millimetre plus twice the
   reported uncertainty.
 - The deck doesn't steer by the true position. Two decks with the same reel, orders and sensor
-  readings drive, estimate and mute alike, wherever their tapes really are.
+  readings drive, estimate, mute and log alike, wherever their tapes really are.
 - `passes` covers the whole tape, and gives each metre the count that's kept for it. That's never
   less than the number of times that any point in it has passed the heads since the load.
 - No command swaps a loaded reel or forgets its passes, and a reel only comes off when the deck is
-  at rest. Once a reel is on, every order is taken, except for a cue past its end.
+  at rest. Once a reel is on, every order is taken, except for a cue or a passage that's past its
+  end.
 - Whenever the deck is at rest, every open `wait` has its answer. That's the status from the first
   rest during the wait, whatever other callers have done since.
 - Once a `wait` has seen its caller close, no more of that caller's lines are carried out. That it
@@ -124,10 +166,14 @@ Getting from a caller's line to the one, and from the other to the line of JSON,
 
 ## What's only tested
 - That the deck gets its work done: play holds its speed, play and winds reach the ends, and a
-  locate does end.
+  locate or a transfer does end.
+- That a transfer plays its passage at play speed, and that its run-up and run-out are short enough.
+  That needs an uncertainty below about 35 mm.
+- That the log calls tape `clean` wherever it can, tells `off_pitch` from `muted`, keeps up with the
+  tape, and has its edges and times in the right places.
 - That the uncertainty is small. On a standard reel, it's a fraction of a millimetre after a fast
   wind. It grows at a crawl, where the reels say little: about 2 mm has been seen on that reel, and
-  11 mm on others.
+  29 mm on the largest.
 - That pass counts aren't higher than they should be.
 - That the reels' sizes, inertias and rpm match the textbook formulas. The proofs about tension take
   those inertias as given.
@@ -150,5 +196,6 @@ model, and not about a real deck.
 - reel.stet and units.stet describe the tape. pack.stet, tension.stet and sensors.stet are its
   physics.
 - estimate.stet finds the position, governor.stet limits the speed, and wear.stet counts passes.
+- passage.stet places a transfer's run-up, and transfer.stet keeps its stage and its log.
 - main.stet, talk.stet, protocol.stet, report.stet, state.stet, waits.stet and metronome.stet are
   the server.

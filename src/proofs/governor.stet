@@ -66,8 +66,6 @@ pub proof fn only_an_end_stops(reel: Reel, heads: Span, direction: Direction, br
   claim if not allows(reel, heads, direction, braking, 1) {
     if direction is :forward { heads.high >= reel.length() - 1 } else { heads.low <= 1 }
   }
-
-  approach_is_exact(0, end_zone(reel, direction).gap(heads, direction), braking, 1)
 }
 
 proof fn zone_is_cautious(

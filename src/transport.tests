@@ -1,4 +1,3 @@
-import arrays
 import ./reel { Fragile, HubDiameter, Inertia, PlaySpeed, Restricted, Tension, Thickness, Width }
 import ./units { max_speed, ticks_per_second }
 
@@ -469,7 +468,7 @@ test "a transfer does as well where the deck is least sure, after a crawl on the
 ) {
   // The deck starts 400 mm into an 800 mm window, which may be at either end of the tape.
   base = (5_000_000 - 800) * place / 100
-  spans = arrays.map(marks, ((from, size)) => (base + from, base + from + size))
+  spans = marks.map(((from, size)) => (base + from, base + from + size))
   reel = Reel {
     length_mm: 5_000_000,
     thickness_um,

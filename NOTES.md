@@ -1,7 +1,11 @@
 # Notes
 
 ## Open questions
-None.
+- **Is it right to refuse a `mark` that comes too late to brake for?** Its ticket says that the tape
+  needn't be stopped first, and that marks count from the `ok`. But tape that's too fast, on a new
+  stretch or just short of it, would then break rule 2 or rule 4. Those rules win, so that `mark`
+  gets `too_late` and changes nothing, and the caller has to slow the tape and send it again. The
+  other way would be to hold the `ok` back until the deck has slowed or gone by.
 
 ## Rules that must always hold
 These are about where the tape really is, and not about where the deck believes it is.
@@ -25,6 +29,10 @@ These are about where the tape really is, and not about where the deck believes 
     uncertainty and one tick's travel.
 14. The log never reaches past tape that has been played, but for a sliver that the deck can't reach
     at an end of the tape. A `done` log accounts for the whole passage.
+15. A `mark` adds all of its marks, or none.
+16. A `mark` never removes or loosens an earlier one, and never loses a pass count or any of the log.
+
+Rules 2 and 3 cover each mark from the `ok` of the `load` or `mark` that brought it.
 
 Rules 10 and 11 need the leaving to be seen, so they hold up to README.md's limit on what's queued.
 
@@ -32,6 +40,13 @@ Rules 10 and 11 need the leaving to be seen, so they hold up to README.md's limi
 - A mark includes both of its ends. Marks may overlap and come in any order, and the lowest limit
   wins.
 - A description with an unknown field, or with a mark past the end of the tape, is refused.
+- `too_late` goes by wherever the tape might be, and by the deck's usual braking. So a mark that
+  could just have been braked for may be refused, by up to twice the uncertainty and a tick's travel.
+- A `mark` that restricts the tape at the heads mutes the status at once. Tape that was heard before
+  the mark stays in the log as it sounded.
+- A `mark` that can't be read, or has no mark in it, gets `bad_argument` even with no reel, as other
+  commands do. `bad_argument` also comes before `too_late`.
+- A `mark` that's over the limit on a line gets `too_long`, but its connection stays open.
 - Every caller is trusted, so one that loads a reel without its marks isn't stopped.
 - The latest order wins, whoever sent it.
 - The take-up reel is of the same kind as the loaded one.

@@ -52,6 +52,64 @@ pub data Reel {
 
 pub Reel is Json
 
+// More marks, for a reel that's already loaded.
+pub data Marks {
+  fragile: List<Fragile> = [],
+  splices_mm: List<Millimetres> = [],
+  restricted: List<Restricted> = [],
+} where fragile.size + splices_mm.size + restricted.size > 0, "needs at least one mark"
+
+pub Marks is Json
+
+// Why marks can't go on a reel.
+pub table Misfit | message: Str {
+  past_end       | "a mark is past the end of the tape"
+  too_many       | "the reel would have over 1000 marks of one kind"
+}
+
+pub fn Reel.with_marks(self, marks: Marks) -> Reel fails Misfit {
+  // **Every new mark goes after the older ones of its kind,** and nothing else changes.
+  claim if succeeds { result.is_marked_copy(self, marks) }
+  claim succeeds == @has_room_for(marks)
+
+  if @fragile.size + marks.fragile.size > max_marks
+      or @splices_mm.size + marks.splices_mm.size > max_marks
+      or @restricted.size + marks.restricted.size > max_marks {
+    fail Misfit.too_many
+  }
+
+  if marks.fragile.any(stretch => stretch.to_mm > @length_mm)
+      or marks.splices_mm.any(splice => splice > @length_mm)
+      or marks.restricted.any(passage => passage.to_mm > @length_mm) {
+    fail Misfit.past_end
+  }
+
+  Reel {
+    ..self,
+    fragile: @fragile + marks.fragile,
+    splices_mm: @splices_mm + marks.splices_mm,
+    restricted: @restricted + marks.restricted,
+  }
+}
+
+pub spec fn Reel.has_room_for(self, marks: Marks) -> Bool {
+  @fragile.size + marks.fragile.size <= 1000
+    and @splices_mm.size + marks.splices_mm.size <= 1000
+    and @restricted.size + marks.restricted.size <= 1000
+    and (every stretch in marks.fragile { stretch.to_mm <= @length_mm })
+    and (every splice in marks.splices_mm { splice <= @length_mm })
+    and every passage in marks.restricted { passage.to_mm <= @length_mm }
+}
+
+pub spec fn Reel.is_marked_copy(self, before: Reel, marks: Marks) -> Bool {
+  @unmarked() == before.unmarked()
+    and @fragile == before.fragile + marks.fragile
+    and @splices_mm == before.splices_mm + marks.splices_mm
+    and @restricted == before.restricted + marks.restricted
+}
+
+spec fn Reel.unmarked(self) -> Reel { Reel { ..self, fragile: [], splices_mm: [], restricted: [] } }
+
 pub fn Reel.length(self) -> Position {
   claim result == @length_mm * 1000
 

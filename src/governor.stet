@@ -3,7 +3,7 @@ must not panic
 
 part proofs/governor
 
-import ./reel { Fragile, Millimetres, Reel, splice_margin_mm }
+import ./reel { Fragile, Marks, Millimetres, Reel, splice_margin_mm }
 import ./tension
 import ./units { Direction, Position, Span, Speed, max_speed, um_per_mm }
 
@@ -101,4 +101,39 @@ pub spec fn keeps_limits(reel: Reel, from: Int, to: Int) -> Bool {
         um_per_second <= reel.splice_speed_mm_s * 1000
       }
     }
+}
+
+// ## Marks that arrive while the tape runs
+
+// How the tape is moving, as far as the deck knows.
+pub data Motion { heads: Span, direction: Direction, speed: Speed, braking: Braking }
+
+// Whether tape that's keeping to the limits of `reel` can keep to those of `marks` too.
+pub fn Motion.can_slow_for(self, reel: Reel, marks: Marks) -> Bool {
+  marks.fragile.all(stretch => @can_obey(reel, fragile_zone(stretch)))
+    and marks.splices_mm.all(splice => @can_obey(reel, splice_zone(reel, splice)))
+}
+
+// Tape that's braking for an older zone has no room to spare, so the estimate alone can't show that
+// it's in time for a repeat of that zone.
+fn Motion.can_obey(self, reel: Reel, zone: Zone) -> Bool {
+  @has_room_to_brake(zone)
+    or reel.fragile.any(stretch => @is_shielded(zone, older: fragile_zone(stretch)))
+    or reel.splices_mm.any(splice => @is_shielded(zone, older: splice_zone(reel, splice)))
+}
+
+// If the heads may be in the zone, there's no room at all, so the tape has to be slow enough now.
+fn Motion.has_room_to_brake(self, zone: Zone) -> Bool {
+  zone.is_behind(@heads, @direction)
+    or @speed * @speed - zone.limit * zone.limit <= 2 * @braking * zone.gap(@heads, @direction)
+}
+
+// Whether `older` is as strict as `zone`, begins no later, and can't have gone by unless `zone`
+// has.
+fn Motion.is_shielded(self, zone: Zone, older: Zone) -> Bool {
+  older.limit <= zone.limit and match @direction {
+    :forward =>
+      older.span.low <= zone.span.low and older.span.high >= min(zone.span.high, @heads.high)
+    :back => older.span.high >= zone.span.high and older.span.low <= max(zone.span.low, @heads.low)
+  }
 }

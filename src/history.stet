@@ -1,9 +1,11 @@
 // What the tape has really been through since it was threaded, with one move for each 8 ms tick.
 // Only proofs keep this record, so it takes no time or memory.
+import ./reel { Reel }
 import ./units { Span }
 
-// A tick in which the tape stands still is a move too. `estimate` is the deck's, after the move.
-pub data Move { from: Int, to: Int, is_play: Bool, is_heard: Bool, estimate: Span }
+// A tick in which the tape stands still is a move too. `estimate` is the deck's, after the move,
+// and `reel` has the marks that had been given by then.
+pub data Move { from: Int, to: Int, is_play: Bool, is_heard: Bool, estimate: Span, reel: Reel }
 
 // Whether the moves join up, from the start of the tape to `position`.
 pub spec fn leads_to(moves: [Move], position: Int) -> Bool {

@@ -108,6 +108,14 @@ pub spec fn Reel.is_marked_copy(self, before: Reel, marks: Marks) -> Bool {
     and @restricted == before.restricted + marks.restricted
 }
 
+// Whether this is the same reel as `before`, with every mark that it had then.
+pub spec fn Reel.keeps_all_of(self, before: Reel) -> Bool {
+  @unmarked() == before.unmarked()
+    and before.fragile.is_prefix_of(@fragile)
+    and before.splices_mm.is_prefix_of(@splices_mm)
+    and before.restricted.is_prefix_of(@restricted)
+}
+
 spec fn Reel.unmarked(self) -> Reel { Reel { ..self, fragile: [], splices_mm: [], restricted: [] } }
 
 pub fn Reel.length(self) -> Position {
@@ -127,7 +135,9 @@ pub fn Reel.play_speed(self) -> Speed {
 pub fn Reel.whole_tape(self) -> Span { Span { low: 0, high: @length() } }
 
 pub fn Reel.is_restricted_within(self, low: Position, high: Position) -> Bool {
-  @restricted.any(
-    passage => passage.from_mm * um_per_mm <= high and low <= passage.to_mm * um_per_mm
-  )
+  @restricted.any(passage => passage.touches(low, high))
+}
+
+pub fn Restricted.touches(self, low: Int, high: Int) -> Bool {
+  @from_mm * um_per_mm <= high and low <= @to_mm * um_per_mm
 }

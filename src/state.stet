@@ -16,12 +16,13 @@ pub const order_given = tasks.Notify.new()
 pub shared port Shared = SharedState<State>
 
 pub type State { deck: Transport? = none, waits: Waits = Waits.new() }
-  // No command swaps the reel or forgets what its tape has been through, and a reel only comes off
-  // once it has stopped and settled.
+  // No command swaps the reel, or forgets a mark or what its tape has been through, and a reel only
+  // comes off once it has stopped and settled.
   claim every method {
     if old @deck is some(before) {
       match @deck {
-        some(after) => after.reel == before.reel and before.moves.is_prefix_of(after.moves)
+        some(after) =>
+          after.reel.keeps_all_of(before.reel) and before.moves.is_prefix_of(after.moves)
         none => before.mode is :stopped and before.order is :stop
       }
     }

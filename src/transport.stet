@@ -10,10 +10,10 @@ must only panic explicitly
 part proofs/transport
 
 import ./estimate { Truth }
-import ./governor { Braking }
+import ./governor { Braking, Motion }
 import ./history { Move }
 import ./passage { Passage }
-import ./reel { Reel }
+import ./reel { Marks, Reel }
 import ./sensors { Readings }
 import ./tension { Acceleration }
 import ./transfer { Sound, Stage, Transfer }
@@ -59,13 +59,15 @@ pub type Transport {
   // Whatever method is added, the tape can't move without that being recorded, and the record is
   // never rewritten. So the rules about `moves` hold from the load onward.
   claim history.leads_to(@moves, @position)
-  claim every pub method { (old @moves).is_prefix_of(@moves) and @reel == old @reel }
+  claim every pub method {
+    (old @moves).is_prefix_of(@moves) and @reel.keeps_all_of(old @reel)
+  }
 
   // **The tape has never gone from winding to play without standing still for 200 ms.**
   claim history.has_always_settled(@moves) and @fits_recent_moves()
 
-  // **No fragile stretch or splice has ever been crossed above its limit.**
-  claim every move in @moves { governor.keeps_limits(@reel, move.from, move.to) }
+  // **No fragile stretch or splice has ever been crossed above its limit,** since it was marked.
+  claim every move in @moves { governor.keeps_limits(move.reel, move.from, move.to) }
 
   // **No pass has ever gone uncounted.**
   claim every point in 0..@reel.length() {
@@ -185,6 +187,24 @@ pub fn Transport.give(edit self, order: Order) {
   } else if edit @transfer is some(latest) {
     latest.interrupt()
   }
+}
+
+// The tape is going too fast to keep to a new mark's limit.
+pub data TooLate {}
+
+// Adds marks, which count from this moment. Braking any harder could overstrain the tape, so marks
+// that come too late for the usual braking are refused.
+pub fn Transport.mark(edit self, marks: Marks) {
+  reel = @reel.with_marks(marks)
+  motion = Motion { heads: @estimate, direction: @direction, speed: @speed, braking: @braking }
+  if not motion.can_slow_for(@reel, marks) { fail TooLate {} }
+
+  // A caller may ask for the status before the next tick.
+  if marks.restricted.any(passage => passage.touches(@estimate.low - @speed, @estimate.high)) {
+    @is_audible = false
+  }
+
+  @reel = reel
 }
 
 pub fn Transport.tick(edit self) {
@@ -372,7 +392,7 @@ fn Transport.stand_still(edit self) {
 }
 
 spec fn Transport.move_from(self, from: Int, is_play: Bool) -> Move {
-  Move { from, to: @position, is_play, is_heard: @is_audible, estimate: @estimate }
+  Move { from, to: @position, is_play, is_heard: @is_audible, estimate: @estimate, reel: @reel }
 }
 
 // Moves toward the allowed speed, or toward a stop if the order needs another mode or direction.
@@ -444,6 +464,7 @@ fn Transport.roll(edit self, speed: Speed) {
     is_play: @mode is :playing,
     is_heard: @is_audible,
     estimate: @estimate,
+    reel: @reel,
   }
 
   @moves = proof_only(@moves + [move])

@@ -253,6 +253,98 @@ test "a transfer with no room for a run-up starts from the very start of the tap
   expect starts == 1
 }
 
+// ## Marks that are added after the load
+
+fn limit_at(from_mm: Int, to_mm: Int, max_speed_mm_s: Int) -> Marks {
+  Marks { fragile: [Fragile { from_mm, to_mm, max_speed_mm_s }] }
+}
+
+test "a limit at the heads is too late for tape that's over it at all, until the tape stops" {
+  var deck = threaded(short_reel)
+  deck.run_for(:play, 1)
+  expect deck.mark(limit_at(0, 1000, 190)) fails TooLate {}
+  expect deck.reel == short_reel
+  deck.mark(limit_at(0, 1000, 191))
+
+  deck.finish(:stop, _ => {})
+  deck.mark(limit_at(0, 1000, 1))
+  deck.run_for(:play, 1)
+  expect deck.speed == 8
+}
+
+test "the nearest limit that a wind takes is at its braking distance, and is kept to" {
+  direction = each(Direction.all)
+  var deck = threaded(short_reel)
+  deck.finish(:locate(if direction is :forward { 0 } else { 60_000_000 }), _ => {})
+  deck.run_for(:wind(direction, max_speed), 5)
+  expect deck.speed == max_speed
+
+  var place_mm = deck.position / 1000 + direction.signed(1)
+  while not deck.takes(limit_at(place_mm, place_mm, 100)) { place_mm += direction.signed(1) }
+  braking_mm = (5000 * 5000 - 100 * 100) * 64 / (2 * deck.braking * 1000)
+  expect 0 <= (place_mm - deck.position / 1000).abs() - braking_mm <= 2
+
+  deck.finish(deck.order, now => now.check_last_move())
+  expect (deck.position > place_mm * 1000) == (direction is :forward)
+}
+
+// Adds the marks, unless it's too late.
+fn Transport.takes(edit self, marks: Marks) -> Bool {
+  @mark(marks) catch TooLate(_) { return false }
+  true
+}
+
+// Checks the last tick against the description, by the true position.
+fn Transport.check_last_move(self) {
+  from = @position - @direction.signed(@speed)
+  @check_marks_between(min(from, @position), max(from, @position))
+}
+
+fn Transport.check_marks_between(self, low: Int, high: Int) {
+  for stretch in @reel.fragile {
+    if stretch.from_mm * 1000 <= high and low <= stretch.to_mm * 1000 {
+      expect @speed <= stretch.max_speed_mm_s * 8
+    }
+  }
+
+  for splice in @reel.splices_mm {
+    if low - 50_000 <= splice * 1000 <= high + 50_000 {
+      expect @speed <= @reel.splice_speed_mm_s * 8
+    }
+  }
+
+  for passage in @reel.restricted {
+    if passage.from_mm * 1000 <= high and low <= passage.to_mm * 1000 { expect not @is_audible }
+  }
+
+  expect @tension_mn <= @reel.max_tension_mn
+}
+
+test "a repeat of a mark is taken at any moment, even while the tape brakes for it" {
+  marks = Marks { ..limit_at(20_000, each(20_000, 20_300), 100), splices_mm: [40_000] }
+  var deck = threaded(short_reel)
+  deck.mark(marks)
+  for direction in Direction.all {
+    deck.finish(:wind(direction, max_speed), now => {
+      var marked = copy now
+      expect marked.takes(marks)
+    })
+  }
+}
+
+test "restricting the tape at the heads mutes it at once, and restricting other tape doesn't" {
+  var deck = threaded(short_reel)
+  deck.run_for(:play, 1)
+  here_mm = deck.position / 1000
+  for place_mm in [here_mm - 3, here_mm + 2] {
+    deck.mark(Marks { restricted: [Restricted { from_mm: place_mm, to_mm: place_mm }] })
+  }
+
+  expect deck.is_audible
+  deck.mark(Marks { restricted: [Restricted { from_mm: here_mm, to_mm: here_mm }] })
+  expect not deck.is_audible and deck.order is :play
+}
+
 // ## Generated sessions
 // The proofs say that the deck does no harm. These also check that it gets its work done.
 

@@ -1,13 +1,14 @@
 // The lines that callers send, and the lines that they get back. README.md describes both.
-import json
+import json { Json }
 import ./passage { Passage }
-import ./reel { Millimetres, Reel }
+import ./reel { Marks, Millimetres, Reel }
 import ./transport { Order }
 import ./units { Direction, SpeedMmPerSecond, max_speed, max_speed_mm_s, um_per_mm }
 
 pub type Request =
   | load(Reel)
   | unload
+  | mark(Marks)
   | describe
   | status
   | passes
@@ -30,8 +31,9 @@ pub fn parse(line: [u8]) -> Request fails BadLine {
   (command, rest) = line.trim().cut(' ')
   argument = (rest else []).trim()
   match command.utf8() else fail BadLine.unknown_command {
-    "load" => :load(parse_reel(argument))
+    "load" => :load(parse_json<Reel>(argument))
     "unload" => without_argument(:unload, argument)
+    "mark" => :mark(parse_json<Marks>(argument))
     "describe" => without_argument(:describe, argument)
     "status" => without_argument(:status, argument)
     "passes" => without_argument(:passes, argument)
@@ -52,8 +54,8 @@ fn without_argument(take request: Request, argument: [u8]) -> Request {
 }
 
 // Unknown fields are refused, since a misspelled one could otherwise leave the tape unprotected.
-fn parse_reel(argument: [u8]) -> Reel {
-  json.decode_strict<Reel>(argument) catch e { fail BadLine.bad_argument("{e}") }
+fn parse_json<T: Json + Owned>(argument: [u8]) -> T {
+  json.decode_strict<T>(argument) catch e { fail BadLine.bad_argument("{e}") }
 }
 
 fn parse_wind(argument: [u8]) -> Order? {

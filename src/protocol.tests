@@ -1,6 +1,6 @@
 test "no line makes the parser panic" (command: Text, argument: List<u8>) {
   _ = parse(concat([
-    each(command[..], "load", "wind", "locate", "transfer", "wait"),
+    each(command[..], "load", "mark", "wind", "locate", "transfer", "wait"),
     " ",
     argument,
   ])) catch _ {}

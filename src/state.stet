@@ -5,10 +5,10 @@ must only panic explicitly
 import shared_state { SharedState, Tx }
 import tasks
 import ./passage { Passage }
-import ./reel { Reel }
+import ./reel { Marks, Reel }
 import ./report { Status }
 import ./transfer { Transfer }
-import ./transport { Order, Transport }
+import ./transport { Order, TooLate, Transport }
 import ./waits { WaitId, Waits }
 
 pub const order_given = tasks.Notify.new()
@@ -52,6 +52,7 @@ pub table Refusal | message: Str {
   moving          | "stop the tape first"
   past_end        | "that cue is past the end of the tape"
   no_transfer     | "this reel has had no transfer since it was loaded"
+  too_late        | "the tape can't slow in time for that mark, so stop or slow it first"
 }
 
 pub fn new() -> SharedState<State> { shared_state.new(State {}) }
@@ -84,6 +85,11 @@ pub fn State.unload(edit self) {
 
   if not @loaded().is_at_rest() { fail Refusal.moving }
   @deck = none
+}
+
+pub fn State.mark(edit self, marks: Marks) {
+  edit deck = @deck else fail Refusal.no_reel
+  deck.mark(marks) catch TooLate(_) { fail Refusal.too_late }
 }
 
 pub fn State.give(edit self, edit tx: Tx, order: Order) {

@@ -5,6 +5,7 @@ import shared_state
 import tasks
 import server/listener
 import ./protocol { Request, error_reply }
+import ./reel { Misfit }
 import ./report
 import ./state { Refusal, Shared, Wait }
 import ./transport { Transport }
@@ -41,6 +42,7 @@ pub fn handle_connection(edit connection: listener.Connection) {
     reply = carry_out(edit connection, request) catch e {
       match e {
         Refusal(refusal) => error_reply(refusal.name, refusal.message)
+        Misfit(misfit) => error_reply("bad_argument", misfit.message)
         CallerLeft(_) => {
           goodbye = error_reply("caller_left", "keep the connection open while you wait")
           return connection.send("{goodbye}\n")
@@ -57,6 +59,7 @@ fn carry_out(edit connection: listener.Connection, request: Request) -> Text {
   match request {
     :load(reel) => shared_state.change(Shared, (state, _) => state.load(reel))
     :unload => shared_state.change(Shared, (state, _) => state.unload())
+    :mark(marks) => shared_state.change(Shared, (state, _) => state.mark(marks))
     :give(order) => shared_state.change(Shared, (state, tx) => state.give(edit tx, order))
     :transfer_whole_tape =>
       shared_state.change(Shared, (state, tx) => state.transfer_whole_tape(edit tx))

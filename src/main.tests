@@ -908,6 +908,18 @@ test "a mark that would make over 1000 of one kind is refused whole" with scenar
   })
 }
 
+test "a mark that's too long for a line is refused, and its connection stays open" with scenarios {
+  with_server(() => {
+    expect ask("a", load_plain) == "ok"
+    as_loaded = describe()
+    line = ` mark {"splices_mm":[5]}`
+    expect ask("a", line.pad_end(each(262_145, 600_000)) + "\nstop")
+      == "error too_long a line may have at most 262144 bytes\nok"
+    expect describe() == as_loaded
+    expect ask("a", line.pad_end(262_144)) == "ok"
+  })
+}
+
 test "a mark that's too late to brake for is refused whole, and taken after a stop" with scenarios {
   with_server(() => {
     expect ask("a", load_long + "\nwind forward") == "ok\nok"

@@ -48,6 +48,9 @@ pub fn parse(line: [u8]) -> Request fails BadLine {
   }
 }
 
+// Goes by the start of a line, so it also works for one that's too long to parse.
+pub fn is_mark(line: [u8]) -> Bool { line.trim_start().starts_with("mark ") }
+
 fn without_argument(take request: Request, argument: [u8]) -> Request {
   if not argument.is_empty() { fail BadLine.bad_argument("this command takes no argument") }
   request

@@ -28,7 +28,14 @@ pub fn handle_connection(edit connection: listener.Connection) {
 
   loop {
     connection.mark_idle()  // A shutdown doesn't wait for a connection that is between requests.
-    line = connection.read_line(max_line_size)
+    line = connection.read_line(max_line_size) catch :too_long {
+      // No refusal of a mark closes its connection, since its caller may need to stop the tape.
+      if not protocol.is_mark(connection.buffered()) { fail listener.EndReason.too_long }
+      connection.skip_line()
+      connection.send("{too_long_reply()}\n")
+      continue
+    }
+
     request = protocol.parse(line) catch e {
       match e {
         // The caller may be speaking some other protocol, so the connection is closed.
@@ -114,11 +121,15 @@ fn ask_deck<T: Json + Owned>(question: pure fn(Transport) -> T) -> Text {
 
 fn ok_reply<T: Json>(answer: T) -> Text { "ok {json.encode(answer)}" }
 
+fn too_long_reply() -> Text {
+  error_reply("too_long", "a line may have at most {max_line_size} bytes")
+}
+
 // The listener calls this whenever a connection ends, unless handle_connection returned normally.
 pub fn send_goodbye(socket: net.Conn, reason: listener.EndReason) {
   line = match reason {
     :full => error_reply("full", "the server has no room for this connection")
-    :too_long => error_reply("too_long", "a line may have at most {max_line_size} bytes")
+    :too_long => too_long_reply()
     :draining | :idle | :stopped(_) | :closed | :aborted => return
   }
 

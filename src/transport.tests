@@ -599,3 +599,83 @@ test "a run-up isn't too long, even where a long crawl has left the deck over 20
   from_mm = deck.position / 1000 + 100
   deck.check_transfer(Passage { from_mm, to_mm: from_mm + 100 })
 }
+
+// ## Generated marks, near the heads of running tape
+
+type FewTicks = Int where 0 <= it <= 100
+type Nearby = Int where -100 <= it <= 300
+type Extent = Int where 0 <= it <= 60
+type NewMark = fragile(Nearby, Extent, BriskSpeed) | splice(Nearby) | restricted(Nearby, Extent)
+
+// The place on the tape that's nearest to that far ahead of the heads.
+fn Transport.ahead_mm(self, distance_mm: Int) -> Int {
+  (@position / 1000 + @direction.signed(1) * distance_mm).clamp(0, @reel.length_mm)
+}
+
+fn Transport.marks_for(self, mark: NewMark) -> Marks {
+  match mark {
+    :fragile(near, extent, limit) => {
+      (one_end, other_end) = (@ahead_mm(near), @ahead_mm(near + extent))
+      limit_at(min(one_end, other_end), max(one_end, other_end), limit)
+    }
+    :splice(near) => Marks { splices_mm: [@ahead_mm(near)] }
+    :restricted(near, extent) => {
+      (one_end, other_end) = (@ahead_mm(near), @ahead_mm(near + extent))
+      Marks {
+        restricted: [
+          Restricted { from_mm: min(one_end, other_end), to_mm: max(one_end, other_end) },
+        ],
+      }
+    }
+  }
+}
+
+test "whenever a mark is taken, the tape keeps to it from then on" (
+  make: Make,
+  steps: [(Request, FewTicks, NewMark, Ticks); 5],
+) {
+  var deck = make.after([]) else return
+  for (request, ticks_before, mark, ticks_after) in steps {
+    deck.give(make.order(request))
+    for tick in 0..=ticks_before + ticks_after {
+      deck.tick()
+      deck.check_last_move()
+      if tick == ticks_before {
+        expect deck.takes(deck.marks_for(mark))
+          or (deck.speed > 0 and mark is not :restricted(_, _))
+        deck.check_marks_between(deck.position, deck.position)
+      }
+    }
+  }
+}
+
+test "a transfer that's marked as it runs still ends, and never logs tape as better than it was" (
+  make: Make,
+  steps: [(Ticks, NewMark); 5],
+) {
+  var deck = make.after([]) else return
+  var flawed = List<(Span, Sound)>(), ticks = 0
+  deck.give(transfer_of(0, make.length_mm))
+  while not deck.is_at_rest() {
+    for (tick, mark) in steps {
+      if tick == ticks { _ = deck.takes(deck.marks_for(mark)) }
+    }
+
+    deck.tick()
+    deck.check_last_move()
+    ticks += 1
+    moved = Span { low: deck.position - deck.speed, high: deck.position }
+    if deck.speed > 0 and not deck.is_audible { flawed.push((moved, :muted)) }
+    if 0 < deck.speed < deck.reel.play_speed() { flawed.push((moved, :off_pitch)) }
+  }
+
+  latest = deck.transfer else panic("it was given")
+  expect latest.stage is :done
+  for part in latest.parts {
+    for (moved, sound) in flawed {
+      if part.from_mm * 1000 < moved.high and moved.low < part.to_mm * 1000 {
+        expect Int(sound) <= Int(part.sound)
+      }
+    }
+  }
+}

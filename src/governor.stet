@@ -103,6 +103,20 @@ pub spec fn keeps_limits(reel: Reel, from: Int, to: Int) -> Bool {
     }
 }
 
+// Whether tape that's at this true position and speed is within the limits in the description.
+pub spec fn is_within_limits(reel: Reel, position: Int, speed: Int) -> Bool {
+  (every stretch in reel.fragile {
+    if stretch.from_mm * 1000 <= position <= stretch.to_mm * 1000 {
+      speed * 125 <= stretch.max_speed_mm_s * 1000
+    }
+  })
+    and every splice in reel.splices_mm {
+      if (splice - 50) * 1000 <= position <= (splice + 50) * 1000 {
+        speed * 125 <= reel.splice_speed_mm_s * 1000
+      }
+    }
+}
+
 // ## Marks that arrive while the tape runs
 
 // How the tape is moving, as far as the deck knows.

@@ -26,6 +26,15 @@ pub spec fn was_heard_at(moves: [Move], point: Int, speed: Int) -> Bool {
   }
 }
 
+pub proof fn heard_tape_stays_heard(moves: [Move], next: Move, speed: Int) {
+  claim every point: Int {
+    if was_heard_at(moves, point, speed)
+        or (next.is_heard and next.from <= point < next.to and next.to - next.from == speed) {
+      was_heard_at(moves + [next], point, speed)
+    }
+  }
+}
+
 // Whether that micrometre has been played, or is in a sliver that the deck couldn't reach. That's
 // the tape beyond the heads, when they've stopped and may be within a micrometre of that end.
 pub spec fn was_played_or_out_of_reach(moves: [Move], point: Int, length: Int) -> Bool {

@@ -88,6 +88,27 @@ pub fn State.unload(edit self) {
 }
 
 pub fn State.mark(edit self, marks: Marks) {
+  // **A mark adds all of its marks or none,** and leaves the order, the pass counts, the log and
+  // the open waits as they are.
+  claim if succeeds {
+    old @deck is some(before)
+      and @deck is some(after)
+      and after.reel.is_marked_copy(before.reel, marks)
+      and after.order == before.order
+      and after.position == before.position
+      and identical(after.wear, before.wear)
+      and identical(after.transfer, before.transfer)
+      and identical(@waits, old @waits)
+  } else {
+    identical(self, old self)
+  }
+
+  claim if old @deck is some(deck)
+      and deck.reel.has_room_for(marks)
+      and deck.is_in_time_for(marks) {
+    succeeds
+  }
+
   edit deck = @deck else fail Refusal.no_reel
   deck.mark(marks) catch TooLate(_) { fail Refusal.too_late }
 }
@@ -109,6 +130,8 @@ pub fn State.give(edit self, edit tx: Tx, order: Order) {
       and after.moves == before.moves
   }
 
+  claim @deck?.reel == (old @deck)?.reel
+
   edit deck = @deck else fail Refusal.no_reel
   if order is :locate(cue) and cue > deck.reel.length() { fail Refusal.past_end }
   if order is :transfer(passage) and passage.end() > deck.reel.length() { fail Refusal.past_end }
@@ -129,6 +152,7 @@ pub fn State.advance(edit self, edit tx: Tx, ticks: Size) {
   }
 
   claim Transport.give never called
+  claim @deck?.reel == (old @deck)?.reel
 
   edit deck = @deck else return
   for _ in 0..ticks { deck.tick() }

@@ -85,6 +85,14 @@ pub fn Transfer.wants(self, heads: Span, speed: Speed) -> Bool {
 pub fn Transfer.record(edit self, sound: Sound, heads: Span, speed: Speed) {
   proved require @stage is :playing
 
+  // Tape is only newly logged as clean if it has gone by, and no flaw may have touched it.
+  claim every point: Int {
+    if @is_logged_clean(point) and not (old self).is_logged_clean(point) {
+      (old self).flawless_from() <= point < @passage.end()
+        and point < heads.low - if sound is :clean { 0 } else { speed }
+    }
+  }
+
   // This is still the run-up, even if a wider estimate had put an earlier tick in the passage.
   if heads.high <= @passage.start() {
     self = Transfer { passage: @passage, stage: :playing }

@@ -69,6 +69,9 @@ pub type Transport {
   // **No fragile stretch or splice has ever been crossed above its limit,** since it was marked.
   claim every move in @moves { governor.keeps_limits(move.reel, move.from, move.to) }
 
+  // Nor is the tape above a limit now, even one that was marked since the last tick.
+  claim governor.is_within_limits(@reel, @position, @speed)
+
   // **No pass has ever gone uncounted.**
   claim every point in 0..@reel.length() {
     @wear.sure_passes(point, @position) >= history.passes_of(@moves, point)
@@ -195,9 +198,27 @@ pub data TooLate {}
 // Adds marks, which count from this moment. Braking any harder could overstrain the tape, so marks
 // that come too late for the usual braking are refused.
 pub fn Transport.mark(edit self, marks: Marks) {
+  // **It adds all of its marks, or none.**
+  claim if succeeds { @reel.is_marked_copy(old @reel, marks) } else { identical(self, old self) }
+
+  // **It leaves the order, the motion, the pass counts and the log as they are.**
+  claim identical(self, Transport { ..old self, reel: @reel, is_audible: @is_audible })
+
+  // It only changes the sound by muting tape that it may have restricted.
+  claim @is_audible == old @is_audible
+    or (not @is_audible and any passage in marks.restricted {
+      passage.from_mm * 1000 <= @estimate.high and @estimate.low - @speed <= passage.to_mm * 1000
+    })
+
+  // **Marks that fit are only refused for a limit that may be too near to brake for.**
+  claim if succeeds { (old @reel).has_room_for(marks) }
+  claim if (old @reel).has_room_for(marks) and (old self).is_in_time_for(marks) { succeeds }
+
   reel = @reel.with_marks(marks)
   motion = Motion { heads: @estimate, direction: @direction, speed: @speed, braking: @braking }
   if not motion.can_slow_for(@reel, marks) { fail TooLate {} }
+
+  proof governor.marks_are_in_time(motion, @position, @reel, marks, reel)
 
   // A caller may ask for the status before the next tick.
   if marks.restricted.any(passage => passage.touches(@estimate.low - @speed, @estimate.high)) {
@@ -205,6 +226,26 @@ pub fn Transport.mark(edit self, marks: Marks) {
   }
 
   @reel = reel
+}
+
+pub spec fn Transport.is_in_time_for(self, marks: Marks) -> Bool {
+  (every stretch in marks.fragile {
+    @is_clear_of(stretch.from_mm, stretch.to_mm, stretch.max_speed_mm_s)
+  })
+    and every splice in marks.splices_mm {
+      @is_clear_of(splice - 50, splice + 50, @reel.splice_speed_mm_s)
+    }
+}
+
+// Whether the tape is slow enough for this stretch, surely past it, or a braking distance short of
+// it.
+spec fn Transport.is_clear_of(self, from_mm: Int, to_mm: Int, max_speed_mm_s: Int) -> Bool {
+  limit = max_speed_mm_s * 8
+  below = @estimate.low - to_mm * 1000
+  above = from_mm * 1000 - @estimate.high
+  behind = if @direction is :forward { below } else { above }
+  ahead = if @direction is :forward { above } else { below }
+  @speed <= limit or behind > 0 or @speed * @speed - limit * limit <= 2 * @braking * ahead
 }
 
 pub fn Transport.tick(edit self) {
@@ -468,6 +509,7 @@ fn Transport.roll(edit self, speed: Speed) {
   }
 
   @moves = proof_only(@moves + [move])
+  proof history.heard_tape_stays_heard(@transfer_moves, move, @reel.play_speed())
   if @order is :transfer(_) { @transfer_moves = proof_only(@transfer_moves + [move]) }
 
   if speed > 0 and edit @transfer is some(latest) and latest.stage is :playing {

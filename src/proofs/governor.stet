@@ -68,6 +68,105 @@ pub proof fn only_an_end_stops(reel: Reel, heads: Span, direction: Direction, br
   }
 }
 
+// If the deck judges that it can slow for new marks, then the tape is within their limits, and it's
+// not too late to brake for them.
+pub proof fn marks_are_in_time(
+  motion: Motion,
+  position: Position,
+  reel: Reel,
+  marks: Marks,
+  marked: Reel,
+) {
+  spec braked = motion.speed - motion.braking
+
+  require motion.heads.has(position), motion.can_slow_for(reel, marks)
+  require marked.is_marked_copy(reel, marks)
+  require allows(reel, Span.at(position), motion.direction, motion.braking, braked)
+  require is_within_limits(reel, position, motion.speed)
+
+  claim allows(marked, Span.at(position), motion.direction, motion.braking, braked)
+  claim is_within_limits(marked, position, motion.speed)
+
+  prove every stretch in marks.fragile { is_in_hand(fragile_zone(stretch), motion, position) } by {
+    zone_is_in_time(fragile_zone(stretch), motion, position, reel)
+  }
+
+  prove every splice in marks.splices_mm {
+    is_in_hand(splice_zone(reel, splice), motion, position)
+  } by {
+    zone_is_in_time(splice_zone(reel, splice), motion, position, reel)
+  }
+}
+
+// The tape isn't over this zone's limit, and braking will keep it so.
+spec fn is_in_hand(zone: Zone, motion: Motion, position: Position) -> Bool {
+  (not zone.span.has(position) or motion.speed <= zone.limit)
+    and motion.speed - motion.braking
+      <= zone.top_speed(Span.at(position), motion.direction, motion.braking)
+}
+
+proof fn zone_is_in_time(zone: Zone, motion: Motion, position: Position, reel: Reel) {
+  require motion.heads.has(position), motion.can_obey(reel, zone)
+  require allows(
+    reel,
+    Span.at(position),
+    motion.direction,
+    motion.braking,
+    motion.speed - motion.braking,
+  )
+  require is_within_limits(reel, position, motion.speed)
+
+  claim is_in_hand(zone, motion, position)
+
+  if motion.has_room_to_brake(zone) { room_is_enough(zone, motion, position) }
+  prove every stretch in reel.fragile {
+    if motion.is_shielded(zone, fragile_zone(stretch)) { is_in_hand(zone, motion, position) }
+  } by {
+    shield_is_enough(zone, fragile_zone(stretch), motion, position)
+  }
+
+  prove every splice in reel.splices_mm {
+    if motion.is_shielded(zone, splice_zone(reel, splice)) { is_in_hand(zone, motion, position) }
+  } by {
+    shield_is_enough(zone, splice_zone(reel, splice), motion, position)
+  }
+}
+
+proof fn room_is_enough(zone: Zone, motion: Motion, position: Position) {
+  require motion.heads.has(position), motion.has_room_to_brake(zone)
+
+  claim is_in_hand(zone, motion, position)
+
+  zone_is_cautious(zone, motion.heads, position, motion.direction, motion.braking)
+  if motion.speed >= motion.braking {
+    gap = zone.gap(motion.heads, motion.direction)
+    approach_is_exact(zone.limit, gap, motion.braking, motion.speed - motion.braking)
+  }
+}
+
+proof fn shield_is_enough(zone: Zone, older: Zone, motion: Motion, position: Position) {
+  require motion.heads.has(position), is_in_hand(older, motion, position)
+
+  claim if motion.is_shielded(zone, older) { is_in_hand(zone, motion, position) }
+
+  if motion.is_shielded(zone, older) {
+    near = older.gap(Span.at(position), motion.direction)
+    far = zone.gap(Span.at(position), motion.direction)
+    more_room_is_no_slower(older.limit, near, far, motion.braking)
+    higher_limit_is_no_slower(older.limit, zone.limit, far, motion.braking)
+  }
+}
+
+proof fn higher_limit_is_no_slower(lower: Speed, higher: Speed, gap: Position, braking: Braking) {
+  require lower <= higher
+
+  claim approach_speed(lower, gap, braking) <= approach_speed(higher, gap, braking)
+
+  // Without these steps, the search is slow.
+  approach_is_exact(lower, gap, braking, approach_speed(lower, gap, braking))
+  approach_is_exact(higher, gap, braking, approach_speed(lower, gap, braking))
+}
+
 proof fn zone_is_cautious(
   zone: Zone,
   heads: Span,

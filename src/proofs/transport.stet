@@ -16,6 +16,22 @@ pub fn steers_by_its_sensors(edit one: Transport, edit other: Transport) -> Proo
   )
 }
 
+// **Nor does it take marks by the true position.** Those two decks both take them or both refuse
+// them, and then still know the same things.
+pub fn marks_by_its_sensors(
+  edit one: Transport,
+  edit other: Transport,
+  marks: Marks,
+) -> ProofOnly<Bool> {
+  proved require knows_the_same(one, other)
+  claim result
+
+  var refusals = 0
+  one.mark(marks) catch _ { refusals += 1 }
+  other.mark(marks) catch _ { refusals += 1 }
+  proof_only(refusals != 1 and knows_the_same(one, other))
+}
+
 spec fn drives_the_same(one: Transport, other: Transport) -> Bool {
   one.order == other.order
     and one.mode == other.mode

@@ -91,6 +91,7 @@ pub proof fn marks_are_in_time(
     zone_is_in_time(fragile_zone(stretch), motion, position, reel)
   }
 
+  // The prover can find this one's reason by itself, but it's the same as for a stretch.
   prove every splice in marks.splices_mm {
     is_in_hand(splice_zone(reel, splice), motion, position)
   } by {
@@ -162,9 +163,8 @@ proof fn higher_limit_is_no_slower(lower: Speed, higher: Speed, gap: Position, b
 
   claim approach_speed(lower, gap, braking) <= approach_speed(higher, gap, braking)
 
-  // Without these steps, the search is slow.
+  // Without this step, the search is slow.
   approach_is_exact(lower, gap, braking, approach_speed(lower, gap, braking))
-  approach_is_exact(higher, gap, braking, approach_speed(lower, gap, braking))
 }
 
 proof fn zone_is_cautious(

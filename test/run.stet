@@ -5,15 +5,16 @@ import settings
 
 const length_mm = 5_000_000
 
-// The longest tape, with the most marks of each kind.
-fn largest_reel() -> Text {
+const longest_tape = "\"length_mm\":{length_mm},\"thickness_um\":10,\"splice_speed_mm_s\":1500"
+
+// The most marks of each kind.
+fn most_marks() -> Text {
   starts = List.filled_by(1000, i => i * 5000)
   fragile = starts.map(at => "\{\"from_mm\":{at},\"to_mm\":{at + 900},\"max_speed_mm_s\":2000}")
   splices = starts.map(at => "{at + 2500}")
   restricted = starts.map(at => "\{\"from_mm\":{at + 3000},\"to_mm\":{at + 4000}}")
-  "\{\"length_mm\":{length_mm},\"thickness_um\":10,\"splice_speed_mm_s\":1500,"
-    + "\"fragile\":[{fragile.join(",")}],\"splices_mm\":[{splices.join(",")}],"
-    + "\"restricted\":[{restricted.join(",")}]}"
+  "\"fragile\":[{fragile.join(",")}],\"splices_mm\":[{splices.join(",")}],"
+    + "\"restricted\":[{restricted.join(",")}]"
 }
 
 fn read_reply(caller: net.Conn) -> Text {
@@ -38,7 +39,18 @@ fn main() {
   if Exec.stream(server, :output)?.next() is none { panic("the server didn't start") }
 
   operator = net.connect("127.0.0.1", port)
-  ask(operator, "load {largest_reel()}", "ok\n")
+
+  // One mark can bring them all, and the reel is then just as if they had come with the load.
+  ask(operator, "load \{{longest_tape}}", "ok\n")
+  ask(operator, "mark \{{most_marks()}}", "ok\n")
+  ask(operator, "mark \{{most_marks()}}", "error bad_argument ")
+  ask(operator, "mark " + " ".repeat(16 << 20) + "\{}", "error too_long ")
+  operator.add("describe\n".bytes)
+  as_marked = read_reply(operator)
+  ask(operator, "unload", "ok\n")
+
+  ask(operator, "load \{{longest_tape},{most_marks()}}", "ok\n")
+  ask(operator, "describe", as_marked)
   ask(operator, "describe", `{"from_mm":4998000,"to_mm":4999000}]}`)
   ask(operator, "locate {length_mm}", "ok\n")
 

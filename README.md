@@ -31,6 +31,7 @@ Each is one line, of at most 256 KiB, and gets one line back: `ok`, `ok JSON` or
 |-|-|
 | `load JSON` | Threads a reel, at its start |
 | `unload` | Takes the reel off, if the deck is at rest |
+| `mark JSON` | Adds fragile stretches, splices or restricted passages to the loaded reel |
 | `play` | Plays forward, to the end |
 | `wind forward`, `wind back` | Winds to that end at 5000 mm/s, or slower as in `wind back 250` |
 | `locate MM` | Winds to a cue, and stops |
@@ -45,8 +46,31 @@ Each is one line, of at most 256 KiB, and gets one line back: `ok`, `ok JSON` or
 `play`, `wind`, `locate`, `transfer` and `stop` reply at once, and replace the order before them.
 
 The error codes are `no_reel`, `already_loaded`, `moving`, `past_end`, `too_heavy`, `no_transfer`,
-`timed_out` and `bad_argument`. After `unknown_command`, `too_long`, `full` or `caller_left`, the
-connection is closed.
+`too_late`, `timed_out` and `bad_argument`. After `unknown_command`, `too_long`, `full` or
+`caller_left`, the connection is closed, except that a refused `mark` never closes it.
+
+### Marking a loaded reel
+`mark` takes any of `fragile`, `splices_mm` and `restricted`, each written as in `load`:
+
+    mark {"fragile":[{"from_mm":30000,"to_mm":32000,"max_speed_mm_s":100}],"splices_mm":[7000]}
+
+From its `ok` until the unload, the new marks count just as if they had come with the load, for
+every caller. `describe` lists them after the older ones of their kind, in the order given, repeats
+included. `mark` isn't an order, so the tape may be running. The order and any open waits carry on,
+and the position, the pass counts and whatever has been logged stay as they are.
+
+A `mark` that's refused adds none of its marks, and the connection stays open.
+
+| Error | When |
+|-|-|
+| `no_reel` | No reel is loaded |
+| `bad_argument` | There's no mark at all, any other field, or a mark that `load` would refuse, or the reel would have over 1000 marks of one kind |
+| `too_late` | The tape is going faster than a new fragile stretch or splice allows, and may be on it, or too near it to brake in time |
+| `too_long` | The line is over 256 KiB |
+
+**After `too_late`, the tape runs on without any of those marks.** Send `stop` and `wait`, and then
+the `mark` again. Tape that's still never gets `too_late`, and nor does a `mark` with only
+`restricted` in it, which mutes at once if it has to.
 
 ### Transferring a passage
 On a fresh server, send:
@@ -122,8 +146,9 @@ out when the `wait` ends. One `load` with many marks can be that long, so send i
 | `supply`, `take_up` | Each reel's `diameter_mm`, `inertia_g_cm2` and `rpm` |
 
 ## What's proved
-These hold at every 8 ms tick, for any reel that loads and any orders at any time. They're about the
-true position, and times are the deck's own, before any speedup.
+These hold at every 8 ms tick, for any reel that loads and any orders and marks at any time. They're
+about the true position, and times are the deck's own, before any speedup. A mark counts from the
+moment that it's taken.
 
 - Between winding and play, and before it reverses, the tape always stops and stands still for
   200 ms. While it plays, it only goes forward, and no faster than the play speed.
@@ -150,7 +175,13 @@ true position, and times are the deck's own, before any speedup.
 - A locate that isn't replaced only ends at its cue, to within half a millimetre plus twice the
   reported uncertainty.
 - The deck doesn't steer by the true position. Two decks with the same reel, orders and sensor
-  readings drive, estimate, mute and log alike, wherever their tapes really are.
+  readings drive, estimate, mute and log alike, and take or refuse a `mark` alike, wherever their
+  tapes really are.
+- A `mark` adds all of its marks, after the older ones, or else changes nothing. It leaves the
+  order, the position, the pass counts, the log and the open waits as they are. No command but
+  `unload` removes or alters a mark.
+- A `mark` is always taken if it fits the reel and, for each of its speed limits, the tape is slow
+  enough, surely past it, or surely a braking distance short of it.
 - `passes` covers the whole tape, and gives each metre the count that's kept for it. That's never
   less than the number of times that any point in it has passed the heads since the load.
 - No command swaps a loaded reel or forgets its passes, and a reel only comes off when the deck is
@@ -161,8 +192,9 @@ true position, and times are the deck's own, before any speedup.
 - Once a `wait` has seen its caller close, no more of that caller's lines are carried out. That it
   does see this, and in time, is only tested.
 
-The proofs begin at a description or an order that has been read, and end at the values in a reply.
-Getting from a caller's line to the one, and from the other to the line of JSON, is only tested.
+The proofs begin at a description, marks or an order that has been read, and end at the values in a
+reply. Getting from a caller's line to the one, and from the other to the line of JSON, is only
+tested.
 
 ## What's only tested
 - That the deck gets its work done: play holds its speed, play and winds reach the ends, and a
@@ -180,11 +212,14 @@ Getting from a caller's line to the one, and from the other to the line of JSON,
 - That ordinary reels load, and which ones are `too_heavy`.
 - That a description reaches the deck with all of its marks and defaults, and that a much worn
   stretch's count reaches the caller.
+- Which error a refused `mark` gets, and that a repeat of a mark is taken even while the tape is
+  braking for it.
 - That a `wait` notices its caller leaving, by a close or a reset, and frees its place for others.
 - Reading commands, writing replies, closing connections, keeping time with the clock, sending a
   wait's answer to its caller, and callers who act at once.
 
 A description's ranges, and that its marks are on the tape, are checked at run time as it's read.
+So are the ranges in a `mark`.
 
 The model is simple. The motors hold exactly the speed that's asked, the tape doesn't stretch, the
 counter slips by at most 2%, and the tachometers' only error is rounding. The proofs are about that
@@ -195,7 +230,8 @@ model, and not about a real deck.
   history.stet's record of every move, which only proofs keep. The longer proofs are in src/proofs/.
 - reel.stet and units.stet describe the tape. pack.stet, tension.stet and sensors.stet are its
   physics.
-- estimate.stet finds the position, governor.stet limits the speed, and wear.stet counts passes.
+- estimate.stet finds the position, governor.stet limits the speed and says when a mark is too late,
+  and wear.stet counts passes.
 - passage.stet places a transfer's run-up, and transfer.stet keeps its stage and its log.
 - main.stet, talk.stet, protocol.stet, report.stet, state.stet, waits.stet and metronome.stet are
   the server.

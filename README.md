@@ -148,53 +148,62 @@ out when the `wait` ends. One `load` with many marks can be that long, so send i
 ## What's proved
 These hold at every 8 ms tick, for any reel that loads and any orders and marks at any time. They're
 about the true position, and times are the deck's own, before any speedup. A mark counts from the
-moment that it's taken.
+moment that it's taken, and one that's refused protects nothing.
 
+**The tape is kept safe.**
 - Between winding and play, and before it reverses, the tape always stops and stands still for
   200 ms. While it plays, it only goes forward, and no faster than the play speed.
 - No fragile stretch is touched above its speed limit, in either direction. Nor is the tape within
   50 mm of a splice.
-- No part of a restricted passage is heard, and nor is a wind. Moving tape in play is muted only
-  where the deck's estimate touches such a passage, or as part of a transfer's approach, run-up or
-  run-out.
-- While the order is `transfer`, nothing is heard further outside its passage than twice the
-  reported uncertainty and one tick's travel.
-- All tape that's logged as `clean` was heard in that transfer, at exactly the play speed.
-- All tape in the log was played in that transfer, but for a sliver beyond the heads where the deck
-  stopped because it might be at an end of the tape.
-- The log's parts run in order from FROM, with no gap or overlap. None is empty, and no neighbours
-  are alike. They reach TO just when it's `done`. Once it's `done` or `interrupted`, it only changes
-  by a new transfer or an unload.
 - The modelled tension never goes over the reel's limit. It's a third of that limit, plus the force
-  that changes the dragged reel's speed. The speed changes by at most 2 m/s².
+  that speeds up or slows the reel that the tape is dragging. The speed changes by at most 2 m/s².
 - The tape never runs off either reel.
-- The true position is within the reported uncertainty of the reported position. Both are reported
-  straight from the deck's estimate.
+
+**What's heard, and the log.**
+- No part of a restricted passage is heard, and nor is a wind.
+- Tape that's playing is only muted where the deck believes that it may be restricted, or during a
+  transfer's approach, run-up or run-out.
+- During a transfer, nothing is heard further outside its passage than twice the reported
+  uncertainty and one tick's travel.
+- All tape that's logged as `clean` was heard in that transfer, at exactly the play speed.
+- All tape in the log was played in that transfer, except at the two ends of the tape. There the
+  deck may stop short by up to twice its uncertainty, and it logs that sliver without playing it.
+- The log's parts run in order from FROM, with no gap or overlap. None is empty, and no neighbours
+  are alike. They reach TO if the log is `done`, and not otherwise. Once a transfer is done or
+  interrupted, only a new transfer or an unload changes its log.
+
+**Position and passes.**
+- The true position is within the reported uncertainty of the reported position.
+- The deck doesn't steer by the true position. Two decks with the same reel, orders and sensor
+  readings drive, estimate, mute and log alike, and take or refuse a `mark` alike, wherever their
+  tapes really are.
+- `passes` covers the whole tape. A metre's count is never less than the number of times that any
+  point in it has passed the heads since the load.
+
+**Commands.**
+- Once a reel is on, every order is taken, except for a cue or a passage that's past its end.
 - After `stop`, the tape slows in every tick until it's still, and stays so until the next order. It
   also slows whenever a `wind` finds it going the wrong way, or faster than was asked.
 - A locate that isn't replaced only ends at its cue, to within half a millimetre plus twice the
   reported uncertainty.
-- The deck doesn't steer by the true position. Two decks with the same reel, orders and sensor
-  readings drive, estimate, mute and log alike, and take or refuse a `mark` alike, wherever their
-  tapes really are.
 - A `mark` adds all of its marks, after the older ones, or else changes nothing. It leaves the
-  order, the position, the pass counts, the log and the open waits as they are. No command but
-  `unload` removes or alters a mark.
-- A `mark` is always taken if it fits the reel and, for each of its speed limits, the tape is slow
-  enough, surely past it, or surely a braking distance short of it.
-- `passes` covers the whole tape, and gives each metre the count that's kept for it. That's never
-  less than the number of times that any point in it has passed the heads since the load.
-- No command swaps a loaded reel or forgets its passes, and a reel only comes off when the deck is
-  at rest. Once a reel is on, every order is taken, except for a cue or a passage that's past its
-  end.
+  order, the position, the pass counts, the log and the open waits as they are.
+- A `mark` that fits the reel is always taken if the tape can keep to each new speed limit: it's
+  slow enough already, surely past the place, or surely far enough away for the deck to brake.
+- Only `unload` takes away a reel, its marks or its passes, and only when the deck is at rest.
 - Whenever the deck is at rest, every open `wait` has its answer. That's the status from the first
-  rest during the wait, whatever other callers have done since.
+  rest during the wait, whatever other callers have done since. That other callers' orders leave a
+  `wait` open until then is only tested.
 - Once a `wait` has seen its caller close, no more of that caller's lines are carried out. That it
   does see this, and in time, is only tested.
 
-The proofs begin at a description, marks or an order that has been read, and end at the values in a
-reply. Getting from a caller's line to the one, and from the other to the line of JSON, is only
-tested.
+Several of these rules depend on the deck's uncertainty, or on how far it needs to brake. Neither
+is proved to be small.
+
+The proofs begin once a line has been read as a description, marks or an order, and they end at the
+values in a reply. Reading that line and writing the JSON are only tested. So is that a bare
+`transfer` asks for the whole tape, and that `mode`, `order` and a log's `running` or `interrupted`
+are named rightly.
 
 ## What's only tested
 - That the deck gets its work done: play holds its speed, play and winds reach the ends, and a
@@ -204,8 +213,10 @@ tested.
 - That the log calls tape `clean` wherever it can, tells `off_pitch` from `muted`, keeps up with the
   tape, and has its edges and times in the right places.
 - That the uncertainty is small. On a standard reel, it's a fraction of a millimetre after a fast
-  wind. It grows at a crawl, where the reels say little: about 2 mm has been seen on that reel, and
-  29 mm on the largest.
+  wind. It grows at a crawl, where the reels say little: about 2 mm has been seen on that reel. On
+  the largest, it has reached 29 mm in one crawl, and 56 mm after crawling to and fro.
+- That the deck brakes briskly, at about 1.2 m/s² on a standard reel. That sets how soon `stop`
+  takes effect, and how far ahead a `mark` has to be.
 - That pass counts aren't higher than they should be.
 - That the reels' sizes, inertias and rpm match the textbook formulas. The proofs about tension take
   those inertias as given.

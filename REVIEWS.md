@@ -49,3 +49,54 @@ README.md or NOTES.md names each of these gaps. The one most likely to hurt is f
 4. **Should a dead script's long queue still run?** Send `wind forward 1`. Have a second caller send
    `wait`, `wind forward 2` and a `status` padded to 250 KB, and close. The first caller's `stop` then
    starts that wind. With up to 120 KB queued it didn't, so README.md's limit of 64 KiB held.
+
+## 2027-01-08, at 6dfb8cf
+**No bug found.** This looked where the review above didn't, again on the built server, over TCP.
+
+### What was tried
+- 27,000 locates and transfers on about 1000 unmarked reels of 100 m to 5 km, many of them as heavy
+  as will load. Some transfers replaced a play or a wind. Each was one `clean` part, no run-out was
+  over 4 mm longer than braking takes, and no locate missed by 2 mm. Diameters were within 1 µm of
+  the textbook formulas, and inertias within 1%.
+- On each of those reels, a transfer over a restricted passage that was stopped and taken up again
+  from its log. The logs joined up, with no gap and nothing `off_pitch`.
+- 22,000 locates and transfers among crawls and restricted passages, at the middle and the ends of
+  reels of 2 to 5 km, where the deck is least sure. Every order ended. Restricted tape was always
+  `muted`, `muted` and `off_pitch` only came near a cause, and no run-out was over 56 mm longer than
+  braking takes. The uncertainty never passed README.md's 56 mm.
+- Lines of nearly 256 KiB made to use up memory, an overlong `mark` queued behind a `wait`, a line
+  sent a byte at a time for 80 s, a caller that never reads, and an HTTP request with a command in
+  its body.
+- 16 callers flooding a transfer of a reel with 3000 marks. At speedup 1 the tape kept time, and
+  `stop` wasn't held up. Speedup 1000 really gave 690 on that reel, and 260 under the flood.
+- 20,000 rounds from `load` to `unload`, with no growth in memory. 200 waits with only 128 files
+  allowed, where each got its status or `full`.
+- Bad options, a port in use, and a kill and restart during a `wait`. A server that's suspended for
+  5 s makes up those 5 s of tape as soon as it resumes.
+
+### For the owner to decide
+These are beside the four above. Each follows from a rule in README.md or NOTES.md, and the one most
+likely to hurt is first.
+
+1. **Should a script carry on after its `wait` times out?** At speedup 1, send these together:
+
+       load {"length_mm":360000}
+       transfer
+       wait 3
+       locate 0
+
+   The `wait` gets `timed_out`, and the `locate` then cuts the transfer off, so the log is
+   `interrupted` at about 560 mm. A bare `wait` has the same limit at an hour, and can't be made
+   longer. This reel takes over two hours at 1.875 ips, so `transfer`, `wait` and a rewind, sent
+   together, would copy under half of it.
+2. **Should `stop` unmute a run-up or a run-out?** Rule 13 only holds while the order is `transfer`.
+   At speedup 2, load `{"length_mm":360000,"play_ips":30,"max_tension_mn":100}`, send
+   `transfer 10000 10200`, and send `stop` just after the tape passes 10200 and is muted. The sound
+   comes back while it brakes, from 10221 to 13915 mm. The log is `done`, with one `clean` part that
+   ends at 10200, so nothing shows that 3.7 m more was heard. A `stop` in the run-up let 1.6 m be
+   heard, with an empty log. On a standard reel, it was up to 10 mm.
+3. **Should a caller be told that its transfer was replaced?** At speedup 100, load
+   `{"length_mm":360000}`, and send `transfer 1000 100000`, `wait` and `log`. A second later, have
+   another caller send `transfer 200000 201000`. The first caller's `wait` gets `ok`, and its `log` is
+   `done` and all `clean`, but it's the other caller's. Only `from_mm` and `to_mm` show that. The log
+   of the 18 m that had been copied is gone, so that transfer can't be taken up again from it.

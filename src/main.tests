@@ -285,6 +285,44 @@ test "a wait gives up on time, whatever the speedup, and the tape plays on" with
   })
 }
 
+// Sends `lines` together, and returns their replies, which may take up to `limit` in all.
+fn run_script(connection: Str, lines: [Str], limit: Duration = 60s) -> List<Text> {
+  replies = write_bytes_until(connection, lines.join("\n") + "\n", limit, so_far => {
+    so_far.bytes().count(byte => byte == '\n') == lines.size
+  })
+
+  replies.bytes().utf8_lossy().lines().map(line => "{line}")
+}
+
+test "a bare wait sits out a transfer that takes over an hour" with scenarios {
+  with_server(() => {
+    expect ask("a", `load {"length_mm":175000,"play_ips":1.875}`) == "ok"
+    replies = run_script("a", ["transfer", "wait", "locate 0", "log"], 62m)
+    expect replies[1].starts_with("ok ") and status_in(replies[1]).true_position_mm > 174_990
+    expect replies[2] == "ok" and replies[3].contains(`"state":"done"`)
+  })
+}
+
+test "a wait may be given up to 1,000,000 seconds" with scenarios {
+  with_speedup(1000, () => {
+    expect ask("a", `load {"length_mm":36000,"play_ips":1.875}`) == "ok"
+    replies = run_script("a", ["transfer", "wait 7200", "locate 0", "wait 1000000", "wait 1000001"])
+    expect replies[4] == "error bad_argument use wait [SECONDS], from 0 to 1000000"
+    expect replies[0] == "ok" and status_in(replies[1]).true_position_mm > 35_990
+    expect replies[2] == "ok" and status_in(replies[3]).true_position_mm < 1
+    expect log().state == "done"
+  })
+}
+
+test "the lines behind a wait are carried out after it times out" with scenarios {
+  with_server(() => {
+    expect ask("a", load_long) == "ok"
+    replies = run_script("a", ["play", "wait 1", "stop", "wait"])
+    expect replies[..3] == ["ok", "error timed_out the deck isn't at rest yet", "ok"]
+    expect status_in(replies[3]).mode == "stopped" and status_in(replies[3]).order == "stop"
+  })
+}
+
 test "the line after a wait isn't carried out until the deck is at rest" with scenarios {
   with_server(() => {
     expect ask("a", load_plain + "\nlocate 2000\nwait\nplay") == "ok\nok"

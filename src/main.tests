@@ -541,6 +541,47 @@ test "a caller that leaves just as the deck stops gets all of its lines or none"
   })
 }
 
+// The server without its metronome. No order ever ends, so years can pass without their ticks.
+fn serve_stalled_deck() -> u8 {
+  with Shared = state.new() {
+    has_listened = listener.serve(
+      "127.0.0.1",
+      scenarios.port,
+      talk.options,
+      _ => {},
+      connection => talk.handle_connection(edit connection),
+      talk.send_goodbye,
+    )
+    if has_listened { 0 } else { 1 }
+  }
+}
+
+type WaitLimit = Int where 0 <= it <= 1_000_000
+type Doublings = Int where 0 <= it <= 31  // of a second, so up to 68 years
+
+test "however much time passes, a wait only ends at its own limit, a stop or a departure" (
+  limit: WaitLimit?,
+  doublings: Doublings,
+  does_leave: Bool,
+) with scenarios {
+  scenarios.run(serve_stalled_deck, () => {
+    expect ask("operator", load_plain + "\nplay") == "ok\nok"
+    script = start_script(if limit is some(seconds) { "wait {seconds}" } else { "wait" })
+    seconds_waited = 1 << doublings
+    wait(1s * seconds_waited + 500ms, jumps: 100)
+
+    if not does_leave { expect ask("latecomer", "stop") == "ok" }
+    replies = finish_sending(script)
+    if limit is some(seconds) and seconds <= seconds_waited {
+      expect replies == ["error timed_out the deck isn't at rest yet"]
+    } else if does_leave {
+      expect replies == [caller_left]
+    } else {
+      expect replies.size == 1 and status_in(replies[0]).order == "stop"
+    }
+  })
+}
+
 test "a bad cue or wait is refused" with scenarios {
   with_server(() => {
     expect ask("a", load_plain) == "ok"

@@ -31,6 +31,7 @@ These are about where the tape really is, and not about where the deck believes 
     at an end of the tape. A `done` log accounts for the whole passage.
 15. A `mark` adds all of its marks, or none.
 16. A `mark` never removes or loosens an earlier one, and never loses a pass count or any of the log.
+17. A bare `wait` never ends just because time has passed.
 
 Rules 2 and 3 cover each mark from the `ok` of the `load` or `mark` that brought it.
 

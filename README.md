@@ -37,7 +37,7 @@ Each is one line, of at most 256 KiB, and gets one line back: `ok`, `ok JSON` or
 | `locate MM` | Winds to a cue, and stops |
 | `transfer FROM TO`, `transfer` | Plays that passage once, or the whole tape, and logs how it sounded |
 | `stop` | Brakes |
-| `wait`, `wait SECONDS` | Replies once the deck is at rest, with its status at that moment. The default and the most is 3600 |
+| `wait`, `wait SECONDS` | Replies once the deck is at rest, with its status at that moment. A bare `wait` has no time limit, and SECONDS is 0 to 1,000,000 |
 | `status` | Reports the fields below |
 | `log` | Reports how the latest transfer sounded |
 | `passes` | Reports how often each metre has passed the heads, joining neighbours with equal counts |
@@ -101,6 +101,11 @@ Where the deck is unsure, `muted` wins over `off_pitch`, and both win over `clea
 edge by twice the uncertainty plus 1 mm. A sliver that the deck can't reach, at an end of the tape,
 counts with the part beside it, or else as `muted`. The log lasts until the next transfer or an
 unload, and before the first transfer, `log` gets `no_transfer`.
+
+### Waiting in a script
+A bare `wait` lasts as long as the deck takes, and never gets `timed_out`. `wait SECONDS` gets
+`timed_out` when its time is up, and **the lines behind it are then still carried out.** So use a
+bare `wait` before any line that would cut a transfer off, such as a rewind.
 
 ### Leaving during a wait
 **In a script, keep the sending side open until each `wait` has replied.** A caller that closes its
@@ -194,6 +199,7 @@ moment that it's taken, and one that's refused protects nothing.
 - Whenever the deck is at rest, every open `wait` has its answer. That's the status from the first
   rest during the wait, whatever other callers have done since. That other callers' orders leave a
   `wait` open until then is only tested.
+- A bare `wait` never gets `timed_out`. That no other timer closes its connection is only tested.
 - Once a `wait` has seen its caller close, no more of that caller's lines are carried out. That it
   does see this, and in time, is only tested.
 
@@ -202,8 +208,8 @@ is proved to be small.
 
 The proofs begin once a line has been read as a description, marks or an order, and they end at the
 values in a reply. Reading that line and writing the JSON are only tested. So is that a bare
-`transfer` asks for the whole tape, and that `mode`, `order` and a log's `running` or `interrupted`
-are named rightly.
+`transfer` asks for the whole tape, that a bare `wait` is read as having no limit, and that `mode`,
+`order` and a log's `running` or `interrupted` are named rightly.
 
 ## What's only tested
 - That the deck gets its work done: play holds its speed, play and winds reach the ends, and a

@@ -586,7 +586,7 @@ test "a bad cue or wait is refused" with scenarios {
   with_server(() => {
     expect ask("a", load_plain) == "ok"
     expect ask("a", "locate 100001") == "error past_end that cue is past the end of the tape"
-    for line in ["locate", "locate -1", "locate 1.5", "locate 5000001", "wait 3601", "wait x"] {
+    for line in ["locate", "locate -1", "locate 1.5", "locate 5000001", "wait 1000001", "wait x"] {
       expect ask("a", line).starts_with("error bad_argument use ")
     }
 

@@ -15,12 +15,12 @@ pub type Request =
   | log
   | give(Order)
   | transfer_whole_tape
-  | wait(Duration)
+  | wait(limit: Duration?)
 
 // Why a line isn't a request.
 pub type BadLine = unknown_command | bad_argument(Text)
 
-const max_wait_seconds = 3600
+const max_wait_seconds = 1_000_000
 
 const locate_usage = "use locate MM, in whole millimetres from the start of the tape"
 const transfer_usage = "use transfer [FROM TO], in whole millimetres, with FROM below TO"
@@ -43,7 +43,7 @@ pub fn parse(line: [u8]) -> Request fails BadLine {
     "wind" => :give(parse_wind(argument) else fail BadLine.bad_argument(wind_usage))
     "locate" => :give(parse_locate(argument) else fail BadLine.bad_argument(locate_usage))
     "transfer" => parse_transfer(argument) else fail BadLine.bad_argument(transfer_usage)
-    "wait" => :wait(parse_wait(argument) else fail BadLine.bad_argument(wait_usage))
+    "wait" => parse_wait(argument) else fail BadLine.bad_argument(wait_usage)
     else => fail BadLine.unknown_command
   }
 }
@@ -89,9 +89,10 @@ fn parse_transfer(argument: [u8]) -> Request? {
   }
 }
 
-fn parse_wait(argument: [u8]) -> Duration? {
-  seconds = if argument.is_empty() { max_wait_seconds } else { try argument.parse_digits(10) }
-  if seconds <= max_wait_seconds { Duration.from_seconds(Int(seconds)) } else { none }
+fn parse_wait(argument: [u8]) -> Request? {
+  if argument.is_empty() { return :wait(none) }
+  seconds = try argument.parse_digits(10)
+  if seconds <= max_wait_seconds { :wait(Duration.from_seconds(Int(seconds))) } else { none }
 }
 
 pub fn error_reply(code: Str, message: Str) -> Text { "error {code} {message}" }

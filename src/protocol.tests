@@ -45,6 +45,6 @@ test "a reel may have 1000 marks of each kind, and no more" {
 
 expect parse("wind forward") == Request.give(:wind(:forward, 40_000))
 expect parse("  wind  back  250 \r") == Request.give(:wind(:back, 2000))
-expect parse("wait") == Request.wait(1h)
+expect parse("wait") == Request.wait(none)
 expect parse("wait 99999999999999999999") fails BadLine.bad_argument(_)
 expect parse("") fails BadLine.unknown_command

@@ -82,8 +82,11 @@ fn carry_out(edit connection: listener.Connection, request: Request) -> Text {
 
 // Replies with the status once the deck is at rest. If it isn't at rest yet, the caller has to stay
 // until the reply.
-fn wait_for_rest(edit connection: listener.Connection, limit: Duration) -> Text {
-  deadline = Clock.monotonic() + limit
+fn wait_for_rest(edit connection: listener.Connection, limit: Duration?) -> Text {
+  // **A bare wait never times out.** It only replies once the deck has been at rest.
+  claim if limit is none and succeeds { Wait.answer returned some(_) }
+
+  began = Clock.monotonic()
   wait = Wait.begin()
   if wait.answer() is some(status) { return ok_reply(status) }
 
@@ -91,7 +94,7 @@ fn wait_for_rest(edit connection: listener.Connection, limit: Duration) -> Text 
   loop {
     // Waking up doesn't show that the caller is still there, so that's checked before any reply.
     answer = wait.answer()
-    left = deadline - Clock.monotonic()
+    left = if limit is some(time) { began + time - Clock.monotonic() } else { forever }
     watch_caller(edit connection, 0s, () => false)
 
     if answer is some(status) { return ok_reply(status) }

@@ -852,6 +852,81 @@ test "callers who transfer at once all get the log of the same one" with scenari
   })
 }
 
+// ## Orders that replace a transfer
+
+// It takes about 3.7 m to brake from play speed.
+const load_heavy = `load {"length_mm":360000,"play_ips":30,"max_tension_mn":100}`
+
+// Gives any orders, and returns the status straight after them. Unlike `ask`, it takes no time.
+fn status_after(caller: net.Conn, orders: [Str]) -> Status {
+  caller.add((orders.map(order => "{order}\n").join("") + "status\n").bytes)
+  var replies = List<u8>()
+  while not replies.ends_with("}\n") { replies.extend(caller.next() else panic("no reply")) }
+  status_in(replies.utf8_lossy().trim_prefix("ok\n".repeat(orders.size)))
+}
+
+// Gives the orders, and returns the status then and every 10 ms, up to the first that `is_last`.
+fn watch(orders: [Str], is_last: fn(Status) -> Bool) -> List<Status> {
+  caller = net.connect("127.0.0.1", scenarios.port)
+  var seen: List<Status> = [status_after(caller, orders)]
+  while not is_last(seen[seen.size - 1]) {
+    wait(10ms)
+    seen.push(status_after(caller, []))
+  }
+
+  seen
+}
+
+fn is_at_rest(now: Status) -> Bool { now.mode == "stopped" and now.order == "stop" }
+
+fn play_heavy_reel_beyond(place_mm: Thousandths, transfer: Str) {
+  _ = watch(
+    [load_heavy, transfer],
+    now => now.mode == "playing" and now.true_position_mm > place_mm,
+  )
+}
+
+test "a run-out stays muted when a stop, a locate or a wind replaces it" with scenarios {
+  with_speedup(10, () => {
+    play_heavy_reel_beyond(10_210, "transfer 10000 10200")
+    seen = watch(each("stop", "stop\nstop", "locate 0", "wind back").lines(), is_at_rest)
+    expect seen[1].mode == "playing" and seen.all(now => now.muted)
+    expect log().state == "done"
+    expect log().parts == [LoggedPart { from_mm: 10_000, to_mm: 10_200, kind: :clean, at_s: 0 }]
+  })
+}
+
+test "a run-up that's stopped brakes through its passage unheard" with scenarios {
+  with_speedup(10, () => {
+    play_heavy_reel_beyond(9000, "transfer 10000 10200")
+    seen = watch(["stop"], is_at_rest)
+    expect seen[0].true_position_mm < 10_000 and status().true_position_mm > 10_200
+    expect seen.all(now => now.muted)
+    expect summary(log()) == "10000-10200 interrupted"
+  })
+}
+
+test "a stop in the middle of a passage mutes it at once" with scenarios {
+  with_speedup(10, () => {
+    play_heavy_reel_beyond(12_000, "transfer 10000 30000")
+    expect not status().muted
+    seen = watch(["stop"], is_at_rest)
+    expect seen[0].speed_mm_s == 762 and seen.all(now => now.muted)
+    expect summary(log()) == "10000-30000 interrupted clean" and log().parts[0].from_mm == 10_000
+  })
+}
+
+test "a play after a stopped transfer is heard, and so is braking from it" with scenarios {
+  with_speedup(10, () => {
+    play_heavy_reel_beyond(10_210, "transfer 10000 10200")
+    expect ask("a", "stop\nplay") == "ok\nok"
+    wait(100ms)  // The reply took another 100 ms to read.
+    seen = watch(["stop"], is_at_rest)
+    expect seen.all(now => now.muted == (now.speed_mm_s == 0))
+    expect seen.any(now => not now.muted and now.true_position_mm > seen[0].true_position_mm + 1000)
+  })
+}
+
 // ## Marks that are added after the load
 
 fn describe() -> Text { ask("observer", "describe") }

@@ -48,11 +48,12 @@ pub fn status(deck: Transport) -> Status {
     }
   }
 
-  // **In a transfer, they only hear its passage,** to within twice the uncertainty and a tick.
-  claim if not result.muted and deck.order is :transfer(passage) {
+  // **From a transfer until the next `play`, they only hear its passage,** to within twice the
+  // uncertainty and a tick.
+  claim if not result.muted and deck.transfer is some(latest) and not deck.later_orders.has(:play) {
     margin = 2 * result.uncertainty_mm.units + result.speed_mm_s.units / 125
-    passage.from_mm * 1000 - margin < result.true_position_mm.units - deck.speed
-      and result.true_position_mm.units < passage.to_mm * 1000 + margin
+    latest.passage.from_mm * 1000 - margin < result.true_position_mm.units - deck.speed
+      and result.true_position_mm.units < latest.passage.to_mm * 1000 + margin
   }
 
   claim result.counter_mm.units == deck.counter

@@ -55,6 +55,7 @@ pub type Transport {
   pub readonly transfer: Transfer? = none,  // the latest one, which outlasts its order
   pub readonly moves: ProofOnly<List<Move>> = proof_only([]),
   pub readonly transfer_moves: ProofOnly<List<Move>> = proof_only([]),  // those made for `transfer`
+  pub readonly later_orders: ProofOnly<List<Order>> = proof_only([]),   // given since `transfer`
 }
   // Whatever method is added, the tape can't move without that being recorded, and the record is
   // never rewritten. So the rules about `moves` hold from the load onward.
@@ -97,17 +98,19 @@ pub type Transport {
 
   // A transfer only runs under its own order, and plays with no wind in between.
   claim match @order {
-    :transfer(passage) => @transfer is some(latest) and latest.passage == passage
+    :transfer(passage) =>
+      @transfer is some(latest) and latest.passage == passage and @later_orders.is_empty()
     else => not @is_transferring()
   }
 
   claim if @stage() == Stage.playing { @mode is not :winding }
 
-  // **A transfer lets nothing be heard outside its passage,** beyond twice the uncertainty and one
-  // tick's travel.
-  claim if @order is :transfer(passage) and @is_audible {
-    passage.from_mm * 1000 - 2 * @estimate.reach() < @position
-      and @position - @speed < passage.to_mm * 1000 + 2 * @estimate.reach()
+  // **From a transfer until the next `play`, nothing is heard outside its passage,** beyond twice
+  // the uncertainty and one tick's travel. Once another order has replaced it, nothing is at all.
+  claim if @transfer is some(latest) and not @later_orders.has(:play) and @is_audible {
+    @later_orders.is_empty()
+      and latest.passage.from_mm * 1000 - 2 * @estimate.reach() < @position
+      and @position - @speed < latest.passage.to_mm * 1000 + 2 * @estimate.reach()
   }
 
   // **All tape that's logged as clean was heard in that transfer, at exactly the play speed.**
@@ -164,8 +167,10 @@ pub fn Transport.give(edit self, order: Order) {
     is_audible: @is_audible,
     transfer: @transfer,
     transfer_moves: @transfer_moves,
+    later_orders: @later_orders,
   })
 
+  claim @later_orders == if order is :transfer(_) { [] } else { old @later_orders + [order] }
   claim @is_audible == (old @is_audible and order is not :transfer(_))
 
   // A transfer starts a new log. Any other order keeps the log, and interrupts it if it isn't done.
@@ -183,6 +188,7 @@ pub fn Transport.give(edit self, order: Order) {
   }
 
   @order = order
+  @later_orders = proof_only(if order is :transfer(_) { [] } else { @later_orders + [order] })
   if order is :transfer(passage) {
     @transfer = Transfer.new(passage)
     @transfer_moves = proof_only([])

@@ -25,8 +25,8 @@ These are about where the tape really is, and not about where the deck believes 
 11. Callers that have left don't keep anyone from connecting.
 12. All tape inside a part that's logged as `clean` was heard in that transfer, at exactly the play
     speed.
-13. While the order is `transfer`, nothing is heard further outside its passage than twice the
-    uncertainty and one tick's travel.
+13. From a transfer's `ok` until the next `play`, nothing is heard further outside the latest
+    transfer's passage than twice the uncertainty and one tick's travel.
 14. The log never reaches past tape that has been played, but for a sliver that the deck can't reach
     at an end of the tape. A `done` log accounts for the whole passage.
 15. A `mark` adds all of its marks, or none.

@@ -90,6 +90,10 @@ goes by at play speed, except where a speed limit or an end of the tape prevents
 and run-out are muted, and each is no longer than braking from play speed takes, plus 100 mm. Sound
 may begin early and end late, by up to twice the uncertainty and one tick's travel.
 
+If `stop`, `wind` or `locate` replaces a transfer, the deck is muted from that `ok` on, even in the
+middle of the passage. It stays muted until a `play` is given, or a new transfer reaches its
+passage. A `play` is heard even if it replaces a transfer, and so is braking from it.
+
 | Field | Meaning |
 |-|-|
 | `state` | `running`, then `done` once the whole passage has been played, or `interrupted` if another order came first |
@@ -166,10 +170,12 @@ moment that it's taken, and one that's refused protects nothing.
 
 **What's heard, and the log.**
 - No part of a restricted passage is heard, and nor is a wind.
-- Tape that's playing is only muted where the deck believes that it may be restricted, or during a
-  transfer's approach, run-up or run-out.
-- During a transfer, nothing is heard further outside its passage than twice the reported
-  uncertainty and one tick's travel.
+- Tape that's playing is only muted where the deck believes that it may be restricted, during a
+  transfer's approach, run-up or run-out, or once a transfer has been replaced, with no `play` since.
+- From a transfer until the next `play`, nothing is heard further outside the latest transfer's
+  passage than twice the reported uncertainty and one tick's travel.
+- Once `stop`, `wind` or `locate` has replaced a transfer, nothing at all is heard before the next
+  `play` or transfer.
 - All tape that's logged as `clean` was heard in that transfer, at exactly the play speed.
 - All tape in the log was played in that transfer, except at the two ends of the tape. There the
   deck may stop short by up to twice its uncertainty, and it logs that sliver without playing it.

@@ -52,7 +52,8 @@ pub type Transport {
   pub readonly estimate: Span = Span { low: 0, high: 0 },
   pub readonly is_audible: Bool = false,  // whether the tape that passed in the last tick was heard
   pub readonly wear: Wear,
-  pub readonly transfer: Transfer? = none,  // the latest one, which outlasts its order
+  pub readonly transfer: Transfer? = none,     // the latest one, which outlasts its order
+  pub readonly is_passage_only: Bool = false,  // whether only a running transfer may be heard
   pub readonly moves: ProofOnly<List<Move>> = proof_only([]),
   pub readonly transfer_moves: ProofOnly<List<Move>> = proof_only([]),  // those made for `transfer`
   pub readonly later_orders: ProofOnly<List<Order>> = proof_only([]),   // given since `transfer`
@@ -113,6 +114,8 @@ pub type Transport {
       and @position - @speed < latest.passage.to_mm * 1000 + 2 * @estimate.reach()
   }
 
+  claim @is_passage_only == (@transfer is not none and not @later_orders.has(:play))
+
   // **All tape that's logged as clean was heard in that transfer, at exactly the play speed.**
   claim if @transfer is some(latest) {
     every point: Int {
@@ -166,12 +169,13 @@ pub fn Transport.give(edit self, order: Order) {
     order,
     is_audible: @is_audible,
     transfer: @transfer,
+    is_passage_only: @is_passage_only,
     transfer_moves: @transfer_moves,
     later_orders: @later_orders,
   })
 
   claim @later_orders == if order is :transfer(_) { [] } else { old @later_orders + [order] }
-  claim @is_audible == (old @is_audible and order is not :transfer(_))
+  claim @is_audible == (old @is_audible and not @is_passage_only)
 
   // A transfer starts a new log. Any other order keeps the log, and interrupts it if it isn't done.
   claim if order is :transfer(passage) {
@@ -192,10 +196,14 @@ pub fn Transport.give(edit self, order: Order) {
   if order is :transfer(passage) {
     @transfer = Transfer.new(passage)
     @transfer_moves = proof_only([])
-    @is_audible = false  // A caller may ask for the status before the next tick.
+    @is_passage_only = true
   } else if edit @transfer is some(latest) {
     latest.interrupt()
+    if order is :play { @is_passage_only = false }
   }
+
+  // A caller may ask for the status before the next tick.
+  if @is_passage_only { @is_audible = false }
 }
 
 // The tape is going too fast to keep to a new mark's limit.
@@ -299,7 +307,7 @@ pub fn Transport.tick(edit self) {
   }
 
   // Play is heard wherever the deck can be sure that it isn't restricted. A transfer only has to
-  // let its own passage be heard.
+  // let its own passage be heard, and braking from one is muted.
   claim if @mode is :playing
       and @speed > 0
       and (old self).should_sound(@position)
@@ -330,6 +338,8 @@ pub fn Transport.tick(edit self) {
 spec fn Transport.should_sound(self, to: Int) -> Bool {
   if @order is :transfer(passage) {
     @stage() == Stage.playing and passage.from_mm * 1000 < to and @position < passage.to_mm * 1000
+  } else {
+    @transfer is none or @later_orders.has(:play)
   }
 }
 
@@ -499,7 +509,7 @@ fn Transport.roll(edit self, speed: Speed) {
   spec truth = Truth { position: @position, speed }
   @estimate = estimate.update(@reel, @estimate, @direction, @readings, proof_only(truth))
 
-  is_wanted = @order is not :transfer(_) or (@transfer?.wants(@estimate, speed) else false)
+  is_wanted = not @is_passage_only or (@transfer?.wants(@estimate, speed) else false)
   @is_audible = @mode is :playing
     and speed > 0
     and is_wanted

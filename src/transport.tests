@@ -225,7 +225,7 @@ test "a transfer plays all of its passage once, at play speed, from any place or
   expect 0 <= deck.position - 21_000_000 <= deck.braking_distance() + 100_000
 }
 
-test "a transfer mutes the tape as it's given, and an order that replaces it has its own rules" {
+test "a transfer mutes the tape as it's given, and only a play that replaces it is heard" {
   var deck = threaded(Reel { ..short_reel, play_ips: 30, max_tension_mn: 100 })
   deck.run_for(:play, 1)
   expect deck.is_audible
@@ -235,9 +235,21 @@ test "a transfer mutes the tape as it's given, and an order that replaces it has
     deck.tick()
   }
 
-  deck.give(each(Order.play, :stop))
+  order = each(Order.play, :stop)
+  deck.give(order)
   deck.tick()
-  expect deck.is_audible
+  expect deck.is_audible == (order is :play)
+}
+
+test "play that's still braking for a transfer stays muted when that transfer is replaced" {
+  var deck = threaded(short_reel)
+  deck.run_for(:play, 1)
+  deck.give(transfer_of(0, 1000))
+  order = each(Order.stop, :wind(:back, max_speed), :locate(5_000_000))
+  deck.finish(order, now => { expect not now.is_audible })
+
+  deck.check_transfer(Passage { from_mm: 100, to_mm: 1000 })
+  expect deck.transfer is some(latest) and latest.parts.all(part => part.sound is :clean)
 }
 
 test "a transfer with no room for a run-up starts from the very start of the tape" {

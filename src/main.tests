@@ -927,6 +927,42 @@ test "a play after a stopped transfer is heard, and so is braking from it" with 
   })
 }
 
+// ## Whose log it is
+
+// The whole reply for a transfer that's done, and all clean.
+fn clean_reply(from_mm: Int, to_mm: Int, own: Bool) -> Text {
+  passage = "\"from_mm\":{from_mm},\"to_mm\":{to_mm}"
+  part = "\{{passage},\"kind\":\"clean\",\"at_s\":0.000}"
+  "ok \{{passage},\"state\":\"done\",\"parts\":[{part}],\"own\":{own}}"
+}
+
+test "a caller can tell that another's transfer of the same passage replaced its own"
+    with scenarios {
+  with_speedup(20, () => {
+    expect ask("first", load_long + "\ntransfer 1000 10000\nwait\nlog") == "ok\nok"
+    _ = watch([], now => now.mode == "playing" and now.true_position_mm > 2000)
+    second = run_script("second", ["transfer 1000 10000", "wait", "log"])
+    first = write_bytes("first", "", 1s).bytes().utf8_lossy()
+    expect first.lines()[1] == clean_reply(1000, 10_000, own: false)
+    expect second[2] == clean_reply(1000, 10_000, own: true)
+  })
+}
+
+test "a log stays its caller's own through other orders, until another transfer is taken"
+    with scenarios {
+  with_speedup(1000, () => {
+    (own, not_own) = (clean_reply(1000, 2000, own: true), clean_reply(1000, 2000, own: false))
+    _ = run_script("first", [load_long, "transfer 1000 2000", "wait"])
+    replies = run_script("second", ["transfer 1000 360001", "locate 0", "wait"])
+    expect replies[0].starts_with("error past_end ") and replies[1] == "ok"
+    expect ask("first", "log") == own and ask("second", "log") == not_own
+
+    _ = run_script("second", ["unload", load_long, "transfer 1000 2000", "wait"])
+    expect ask("first", "log") == not_own and ask("second", "log") == own
+    expect ask("new", "log") == not_own
+  })
+}
+
 // ## Marks that are added after the load
 
 fn describe() -> Text { ask("observer", "describe") }

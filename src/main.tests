@@ -963,6 +963,47 @@ test "a log stays its caller's own through other orders, until another transfer 
   })
 }
 
+type Name = ann | bo | cy
+type Action = transfer | transfer_whole_tape | transfer_past_end | reconnect | other(Command)
+
+test "whatever callers do, a log is own on just the connection that ordered its transfer" (
+  steps: [(Name, Action); 12],
+) with scenarios {
+  with_speedup(20, () => {
+    expect ask("operator", Command.load.line) == "ok"
+    var has_log = false, owner: Name? = none
+    for (caller, action) in steps {
+      match action {
+        :transfer | :transfer_whole_tape => {
+          line = if action is :transfer { "transfer 100 200" } else { "transfer" }
+          if ask(caller.name, line) == "ok" {
+            has_log = true
+            owner = caller
+          }
+        }
+        :transfer_past_end => expect ask(caller.name, "transfer 100 9001").starts_with("error ")
+        :reconnect => {
+          scenarios.close(caller.name)
+          if owner == caller { owner = none }
+        }
+        :other(command) => {
+          reply = ask_patiently(caller.name, command.line)
+          if command is :unload and reply == "ok" { has_log = false }
+        }
+      }
+
+      for asker in Name.all {
+        reply = ask(asker.name, "log")
+        if has_log {
+          expect reply.ends_with("],\"own\":{owner == asker}}")
+        } else {
+          expect reply.starts_with("error no_")
+        }
+      }
+    }
+  })
+}
+
 // ## Marks that are added after the load
 
 fn describe() -> Text { ask("observer", "describe") }

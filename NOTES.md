@@ -32,6 +32,7 @@ These are about where the tape really is, and not about where the deck believes 
 15. A `mark` adds all of its marks, or none.
 16. A `mark` never removes or loosens an earlier one, and never loses a pass count or any of the log.
 17. A bare `wait` never ends just because time has passed.
+18. `own` is `true` just when that log's transfer was ordered on the connection that's asking.
 
 Rules 2 and 3 cover each mark from the `ok` of the `load` or `mark` that brought it.
 

@@ -39,7 +39,7 @@ Each is one line, of at most 256 KiB, and gets one line back: `ok`, `ok JSON` or
 | `stop` | Brakes |
 | `wait`, `wait SECONDS` | Replies once the deck is at rest, with its status at that moment. A bare `wait` has no time limit, and SECONDS is 0 to 1,000,000 |
 | `status` | Reports the fields below |
-| `log` | Reports how the latest transfer sounded |
+| `log` | Reports how the latest transfer sounded, and whether this connection ordered it |
 | `passes` | Reports how often each metre has passed the heads, joining neighbours with equal counts |
 | `describe` | Reports the reel's description, with its defaults filled in |
 
@@ -82,7 +82,7 @@ On a fresh server, send:
 
 That takes 11 minutes at the default speedup. The last reply says which parts of the copy to trust:
 
-    ok {"from_mm":10000,"to_mm":130000,"state":"done","parts":[{"from_mm":10000,"to_mm":19989,"kind":"clean","at_s":0.000},{"from_mm":19989,"to_mm":22008,"kind":"off_pitch","at_s":52.440},{"from_mm":22008,"to_mm":89999,"kind":"clean","at_s":72.568},{"from_mm":89999,"to_mm":120001,"kind":"muted","at_s":429.480},{"from_mm":120001,"to_mm":130000,"kind":"clean","at_s":586.968}]}
+    ok {"from_mm":10000,"to_mm":130000,"state":"done","parts":[{"from_mm":10000,"to_mm":19989,"kind":"clean","at_s":0.000},{"from_mm":19989,"to_mm":22008,"kind":"off_pitch","at_s":52.440},{"from_mm":22008,"to_mm":89999,"kind":"clean","at_s":72.568},{"from_mm":89999,"to_mm":120001,"kind":"muted","at_s":429.480},{"from_mm":120001,"to_mm":130000,"kind":"clean","at_s":586.968}],"own":true}
 
 FROM and TO are whole millimetres, and FROM must be below TO. The deck winds to a run-up before
 FROM, plays through, and brakes after TO, and `wait` only answers at that last stop. So the passage
@@ -100,6 +100,13 @@ passage. A `play` is heard even if it replaces a transfer, and so is braking fro
 | `parts` | In order from FROM. They end at TO when `done`, and otherwise as far on as the deck is sure that it has played, so a later transfer can take up from there |
 | `kind` | `clean` if heard at exactly the play speed, `off_pitch` if heard at another, or `muted` |
 | `at_s` | The deck's seconds from the start of the passage to the change of sound that begins the part |
+| `own` | `true` if this transfer was ordered on the connection that's asking, and otherwise `false` |
+
+**In a script, check `own` before you trust a log.** Any caller's transfer replaces yours, and only
+the latest log is kept. So your `wait` may get `ok`, and the log be `done` and `clean` for the very
+same passage, though your own transfer was cut off. Ask on the connection that sent `transfer`,
+since a new one gets `false`. Check `state` too, as a transfer that another caller has stopped is
+still your own.
 
 Where the deck is unsure, `muted` wins over `off_pitch`, and both win over `clean`. That may move an
 edge by twice the uncertainty plus 1 mm. A sliver that the deck can't reach, at an end of the tape,
@@ -182,6 +189,8 @@ moment that it's taken, and one that's refused protects nothing.
 - The log's parts run in order from FROM, with no gap or overlap. None is empty, and no neighbours
   are alike. They reach TO if the log is `done`, and not otherwise. Once a transfer is done or
   interrupted, only a new transfer or an unload changes its log.
+- `own` is `true` for just the caller whose transfer was the last to be taken. That each connection
+  counts as one caller, and never the same as another, is only tested.
 
 **Position and passes.**
 - The true position is within the reported uncertainty of the reported position.
@@ -256,5 +265,5 @@ model, and not about a real deck.
 - estimate.stet finds the position, governor.stet limits the speed and says when a mark is too late,
   and wear.stet counts passes.
 - passage.stet places a transfer's run-up, and transfer.stet keeps its stage and its log.
-- main.stet, talk.stet, protocol.stet, report.stet, state.stet, waits.stet and metronome.stet are
-  the server.
+- main.stet, talk.stet, callers.stet, protocol.stet, report.stet, state.stet, waits.stet and
+  metronome.stet are the server.

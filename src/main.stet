@@ -6,6 +6,7 @@ import cli
 import net
 import tasks
 import server/listener
+import ./callers { Callers }
 import ./metronome { Speedup }
 import ./state { Shared }
 import ./talk
@@ -18,7 +19,7 @@ data Options is cli.Cli {
 // The exit code is 2 for a bad option, and 1 for any other failure.
 fn main() {
   Options { listen: address, speedup } = cli.read<Options>("deck")
-  with Shared = state.new() {
+  with Shared = state.new(), Callers = callers.new() {
     has_listened = listener.serve(
       address.host,
       address.port,

@@ -543,7 +543,7 @@ test "a caller that leaves just as the deck stops gets all of its lines or none"
 
 // The server without its metronome. No order ever ends, so years can pass without their ticks.
 fn serve_stalled_deck() -> u8 {
-  with Shared = state.new() {
+  with Shared = state.new(), Callers = callers.new() {
     has_listened = listener.serve(
       "127.0.0.1",
       scenarios.port,
@@ -692,15 +692,19 @@ fn summary(now: TransferLog) -> Text {
   "{now.from_mm}-{now.to_mm} {now.state}" + now.parts.map(part => " {part.kind.name}").join("")
 }
 
-const clean_log = `ok {"from_mm":30000,"to_mm":40000,"state":"done",`
-  + `"parts":[{"from_mm":30000,"to_mm":40000,"kind":"clean","at_s":0.000}]}`
+// The whole reply for a transfer that's done, and all clean.
+fn clean_reply(from_mm: Int, to_mm: Int, own: Bool) -> Text {
+  passage = "\"from_mm\":{from_mm},\"to_mm\":{to_mm}"
+  part = "\{{passage},\"kind\":\"clean\",\"at_s\":0.000}"
+  "ok \{{passage},\"state\":\"done\",\"parts\":[{part}],\"own\":{own}}"
+}
 
 test "a transfer runs over its passage once, and comes to rest just after it" with scenarios {
   with_speedup(1000, () => {
     expect ask("a", load_marked) == "ok"
     rest = finish("transfer 30000 40000")
     expect rest.order == "stop" and 40_000 <= rest.true_position_mm <= 40_120
-    expect ask("b", "log") == clean_log
+    expect ask("b", "log") == clean_reply(30_000, 40_000, own: false)
     expect ask("a", "passes")
       == `ok [{"from_mm":0,"to_mm":41000,"passes":1},{"from_mm":41000,"to_mm":360000,"passes":0}]`
   })
@@ -760,7 +764,7 @@ test "a bad transfer is refused, and changes nothing" with scenarios {
 
     expect ask("a", "transfer 0 360001") == "error past_end that cue is past the end of the tape"
     expect ask("a", "log 1") == "error bad_argument this command takes no argument"
-    expect status() == rest and ask("a", "log") == clean_log
+    expect status() == rest and ask("a", "log") == clean_reply(30_000, 40_000, own: true)
     expect finish("transfer 359000 360000").true_position_mm > 359_999
   })
 }
@@ -807,7 +811,7 @@ test "restricted tape is logged as muted, and so is the tape just beside it" wit
 test "an interrupted log ends where the transfer had got to, and grows no further" with scenarios {
   with_server(() => {
     expect ask("a", load_marked + "\ntransfer 1000 15000\nlog")
-      == "ok\nok\n" + `ok {"from_mm":1000,"to_mm":15000,"state":"running","parts":[]}`
+      == "ok\nok\n" + `ok {"from_mm":1000,"to_mm":15000,"state":"running","parts":[],"own":true}`
     wait(5s)
     expect ask("b", "locate 360001").starts_with("error past_end ")  // This isn't an order.
     expect summary(log()) == "1000-15000 running clean"
@@ -829,14 +833,14 @@ test "the log lasts through other orders, until the reel comes off" with scenari
     expect ask("a", load_marked + "\nlog") == "ok\n{no_transfer}"
     for order in ["transfer 30000 40000", "locate 29000", "play", "wind back", "stop"] {
       _ = finish(order)
-      expect ask("b", "log") == clean_log
+      expect ask("b", "log") == clean_reply(30_000, 40_000, own: false)
     }
 
     expect ask("a", "unload\n{load_marked}\nlog") == "ok\nok\n{no_transfer}"
   })
 }
 
-test "callers who transfer at once all get the log of the same one" with scenarios {
+test "callers who transfer at once all get the same log, and it's own for just one" with scenarios {
   with_speedup(10, () => {
     expect ask("a", load_plain) == "ok"
     logs = simulate(only: [], () => tasks.map_index(3, i => {
@@ -845,10 +849,12 @@ test "callers who transfer at once all get the log of the same one" with scenari
       ask("caller-{i}", "log")
     }))
 
-    expect logs.all(reply => reply == ask("a", "log"))
     from_mm = log().from_mm
     expect [10_000, 20_000, 30_000].has(from_mm)
     expect log().parts == [LoggedPart { from_mm, to_mm: from_mm + 1000, kind: :clean, at_s: 0 }]
+    for i, reply in logs {
+      expect reply == clean_reply(from_mm, from_mm + 1000, own: from_mm == (i + 1) * 10_000)
+    }
   })
 }
 
@@ -928,13 +934,6 @@ test "a play after a stopped transfer is heard, and so is braking from it" with 
 }
 
 // ## Whose log it is
-
-// The whole reply for a transfer that's done, and all clean.
-fn clean_reply(from_mm: Int, to_mm: Int, own: Bool) -> Text {
-  passage = "\"from_mm\":{from_mm},\"to_mm\":{to_mm}"
-  part = "\{{passage},\"kind\":\"clean\",\"at_s\":0.000}"
-  "ok \{{passage},\"state\":\"done\",\"parts\":[{part}],\"own\":{own}}"
-}
 
 test "a caller can tell that another's transfer of the same passage replaced its own"
     with scenarios {

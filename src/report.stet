@@ -145,13 +145,13 @@ spec fn gives_counts(ranges: [Passes], per_metre: [Size]) -> Bool {
   }
 }
 
-pub data TransferLog { from_mm: Int, to_mm: Int, state: Text, parts: List<LoggedPart> }
+pub data TransferLog { from_mm: Int, to_mm: Int, state: Text, parts: List<LoggedPart>, own: Bool }
 
 pub data LoggedPart { from_mm: Int, to_mm: Int, kind: Sound, at_s: Thousandths }
 
 pub TransferLog is Json
 
-pub fn log(transfer: Transfer) -> TransferLog {
+pub fn log(transfer: Transfer, own: Bool) -> TransferLog {
   // Callers get just the parts that were logged, and `done` only when they cover the passage.
   claim result.from_mm == transfer.passage.from_mm and result.to_mm == transfer.passage.to_mm
   claim (result.state == "done") == (result.parts.last()?.to_mm == result.to_mm)
@@ -177,5 +177,6 @@ pub fn log(transfer: Transfer) -> TransferLog {
       kind: part.sound,
       at_s: Thousandths.units(part.began * (1000 / ticks_per_second)),
     }),
+    own,
   }
 }

@@ -4,10 +4,10 @@ must only panic explicitly
 
 import shared_state { SharedState, Tx }
 import tasks
+import ./callers { CallerId }
 import ./passage { Passage }
 import ./reel { Marks, Reel }
-import ./report { Status }
-import ./transfer { Transfer }
+import ./report { Status, TransferLog }
 import ./transport { Order, TooLate, Transport }
 import ./waits { WaitId, Waits }
 
@@ -15,7 +15,11 @@ pub const order_given = tasks.Notify.new()
 
 pub shared port Shared = SharedState<State>
 
-pub type State { deck: Transport? = none, waits: Waits = Waits.new() }
+pub type State {
+  deck: Transport? = none,
+  waits: Waits = Waits.new(),
+  transfer_owner: CallerId? = none,  // who ordered the latest transfer
+}
   // No command swaps the reel, or forgets a mark or what its tape has been through, and a reel only
   // comes off once it has stopped and settled.
   claim every method {
@@ -26,6 +30,12 @@ pub type State { deck: Transport? = none, waits: Waits = Waits.new() }
         none => before.mode is :stopped and before.order is :stop
       }
     }
+  }
+
+  // **A log never changes hands.** The owner only changes for a transfer that hasn't begun yet.
+  claim every method {
+    @transfer_owner == old @transfer_owner
+      or (@deck is some(deck) and deck.order is :transfer(_) and deck.transfer_moves.is_empty())
   }
 
   // **No wait misses a stop.** Whatever brings the deck to rest answers every open wait.
@@ -61,8 +71,12 @@ pub fn is_at_rest() -> Bool { shared_state.read(Shared, state => state.is_at_res
 
 pub fn State.loaded(self) -> read Transport { @deck else fail Refusal.no_reel }
 
-pub fn State.latest_transfer(self) -> read Transfer {
-  @loaded().transfer else fail Refusal.no_transfer
+pub fn State.log(self, caller: CallerId) -> TransferLog {
+  // **A log is only `own` for the caller that ordered its transfer.**
+  claim if succeeds { result.own == (@transfer_owner == caller) }
+
+  latest = @loaded().transfer else fail Refusal.no_transfer
+  report.log(latest, own: @transfer_owner == caller)
 }
 
 fn State.is_at_rest(self) -> Bool { @deck?.is_at_rest() else true }
@@ -113,7 +127,7 @@ pub fn State.mark(edit self, marks: Marks) {
   deck.mark(marks) catch TooLate(_) { fail Refusal.too_late }
 }
 
-pub fn State.give(edit self, edit tx: Tx, order: Order) {
+pub fn State.give(edit self, edit tx: Tx, caller: CallerId, order: Order) {
   // Any order is taken just as it's given, unless it's for a cue or a passage that isn't on the
   // tape.
   claim succeeds
@@ -132,17 +146,27 @@ pub fn State.give(edit self, edit tx: Tx, order: Order) {
 
   claim @deck?.reel == (old @deck)?.reel
 
+  // **A transfer that's taken is its caller's own.** No other order, and no refusal, changes that.
+  claim if succeeds and order is :transfer(_) {
+    @transfer_owner == caller
+  } else {
+    @transfer_owner == old @transfer_owner
+  }
+
   edit deck = @deck else fail Refusal.no_reel
   if order is :locate(cue) and cue > deck.reel.length() { fail Refusal.past_end }
   if order is :transfer(passage) and passage.end() > deck.reel.length() { fail Refusal.past_end }
   deck.give(order)
+  if order is :transfer(_) { @transfer_owner = caller }
   tx.wake_all(order_given)
   @waits.answer_if_at_rest(edit tx, deck)  // A stop may cancel an order that hadn't begun.
 }
 
-pub fn State.transfer_whole_tape(edit self, edit tx: Tx) {
+pub fn State.transfer_whole_tape(edit self, edit tx: Tx, caller: CallerId) {
+  claim if succeeds { @transfer_owner == caller }
+
   to_mm = @loaded().reel.length_mm
-  @give(edit tx, :transfer(Passage { from_mm: 0, to_mm }))
+  @give(edit tx, caller, :transfer(Passage { from_mm: 0, to_mm }))
 }
 
 pub fn State.advance(edit self, edit tx: Tx, ticks: Size) {

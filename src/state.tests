@@ -1,5 +1,8 @@
+with callers.Callers = callers.new()
+
 fn order(order: Order) {
-  shared_state.change(Shared, (state, tx) => state.give(edit tx, order))
+  caller = callers.Callers.next()
+  shared_state.change(Shared, (state, tx) => state.give(edit tx, caller, order))
 }
 
 test "a stop that cancels an order before it begins answers the open waits" with Shared = new() {

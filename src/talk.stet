@@ -4,6 +4,7 @@ import net
 import shared_state
 import tasks
 import server/listener
+import ./callers { CallerId, Callers }
 import ./protocol { Request, error_reply }
 import ./reel { Misfit }
 import ./report
@@ -24,8 +25,9 @@ type CallerLeft {}
 
 pub fn handle_connection(edit connection: listener.Connection) {
   // **Once a wait has seen its caller leave, none of that caller's lines is carried out.**
-  claim before carry_out(_, _) { listener.Connection.wait_for never returned :peer_closed }
+  claim before carry_out(_, _, _) { listener.Connection.wait_for never returned :peer_closed }
 
+  caller = Callers.next()
   loop {
     connection.mark_idle()  // A shutdown doesn't wait for a connection that is between requests.
     line = connection.read_line(max_line_size) catch :too_long {
@@ -46,7 +48,7 @@ pub fn handle_connection(edit connection: listener.Connection) {
       continue
     }
 
-    reply = carry_out(edit connection, request) catch e {
+    reply = carry_out(edit connection, caller, request) catch e {
       match e {
         Refusal(refusal) => error_reply(refusal.name, refusal.message)
         Misfit(misfit) => error_reply("bad_argument", misfit.message)
@@ -62,18 +64,18 @@ pub fn handle_connection(edit connection: listener.Connection) {
   }
 }
 
-fn carry_out(edit connection: listener.Connection, request: Request) -> Text {
+fn carry_out(edit connection: listener.Connection, caller: CallerId, request: Request) -> Text {
   match request {
     :load(reel) => shared_state.change(Shared, (state, _) => state.load(reel))
     :unload => shared_state.change(Shared, (state, _) => state.unload())
     :mark(marks) => shared_state.change(Shared, (state, _) => state.mark(marks))
-    :give(order) => shared_state.change(Shared, (state, tx) => state.give(edit tx, order))
+    :give(order) => shared_state.change(Shared, (state, tx) => state.give(edit tx, caller, order))
     :transfer_whole_tape =>
-      shared_state.change(Shared, (state, tx) => state.transfer_whole_tape(edit tx))
+      shared_state.change(Shared, (state, tx) => state.transfer_whole_tape(edit tx, caller))
     :describe => return ask_deck(deck => deck.reel)
     :status => return ask_deck(report.status)
     :passes => return ask_deck(report.passes)
-    :log => return ok_reply(shared_state.read(Shared, state => report.log(state.latest_transfer())))
+    :log => return ok_reply(shared_state.read(Shared, state => state.log(caller)))
     :wait(limit) => return wait_for_rest(edit connection, limit)
   }
 

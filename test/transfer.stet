@@ -47,11 +47,13 @@ fn main() {
   counts = (log.count("clean"), log.count("off_pitch"), log.count("muted"))
   if counts != (3001, 2002, 1000) { panic("the log has {counts} parts of each kind") }
 
+  before_own = log.strip_suffix("\"own\":true}\n") else panic("the log isn't the operator's own")
+  others_log = before_own + "\"own\":false}\n"
   var callers = List<net.Conn>()
   for _ in 0..100 { callers.push(net.connect("127.0.0.1", port)) }
   for caller in callers { caller.add("log\n".bytes) }
   for caller in callers {
-    if read_reply(caller) != log { panic("a caller got another log") }
+    if read_reply(caller) != others_log { panic("a caller got another log") }
   }
 
   if exec.stop(server, :term, 10s) is not :exited(0) { panic("the server didn't stop cleanly") }

@@ -1,12 +1,5 @@
 # Notes
 
-## Open questions
-- **Is it right to refuse a `mark` that comes too late to brake for?** Its ticket says that the tape
-  needn't be stopped first, and that marks count from the `ok`. But tape that's too fast, on a new
-  stretch or just short of it, would then break rule 2 or rule 4. Those rules win, so that `mark`
-  gets `too_late` and changes nothing, and the caller has to slow the tape and send it again. The
-  other way would be to hold the `ok` back until the deck has slowed or gone by.
-
 ## Rules that must always hold
 These are about where the tape really is, and not about where the deck believes it is.
 
@@ -59,8 +52,8 @@ Rules 10 and 11 need the leaving to be seen, so they hold up to README.md's limi
   so a standard reel brakes at 1.2 m/s² where 1.6 would be safe.
 - Braking takes time, even for `stop`. A cue that's too near to brake for is overshot, and then
   approached from the other side.
-- After a crawl, a locate can miss by over a millimetre on a standard reel, and by 7 mm on a very
-  long one.
+- A locate may miss by as much as README.md's bound. After a crawl, that can be over a millimetre on
+  a standard reel, and 29 mm has been seen on a very long one.
 - There are no audio samples. The deck only reports whether its output is live or muted.
 - Play slows for a fragile stretch or a splice whose limit is below the play speed, and is heard off
   pitch, as it is when it starts and stops. By default, each splice slows 30 ips to about half

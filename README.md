@@ -178,7 +178,7 @@ moment that it's taken, and one that's refused protects nothing.
 **What's heard, and the log.**
 - No part of a restricted passage is heard, and nor is a wind.
 - Tape that's playing is only muted where the deck believes that it may be restricted, during a
-  transfer's approach, run-up or run-out, or once a transfer has been replaced, with no `play` since.
+  transfer's approach, run-up or run-out, or from a replaced transfer until the next `play`.
 - From a transfer until the next `play`, nothing is heard further outside the latest transfer's
   passage than twice the reported uncertainty and one tick's travel.
 - Once `stop`, `wind` or `locate` has replaced a transfer, nothing at all is heard before the next

@@ -49,6 +49,15 @@ pub spec fn was_played_or_out_of_reach(moves: [Move], point: Int, length: Int) -
   }
 }
 
+pub proof fn played_tape_stays_played(moves: [Move], next: Move, length: Int) {
+  claim every point: Int {
+    if was_played_or_out_of_reach(moves, point, length)
+        or (next.is_play and next.from <= point < next.to) {
+      was_played_or_out_of_reach(moves + [next], point, length)
+    }
+  }
+}
+
 // Whether the tape has always stood still for 200 ms between winding and play, and before it
 // reversed. That is, any two movements with less than that between them are of the same kind.
 pub spec fn has_always_settled(moves: [Move]) -> Bool {

@@ -526,6 +526,7 @@ fn Transport.roll(edit self, speed: Speed) {
 
   @moves = proof_only(@moves + [move])
   proof history.heard_tape_stays_heard(@transfer_moves, move, @reel.play_speed())
+  proof history.played_tape_stays_played(@transfer_moves, move, @reel.length())
   if @order is :transfer(_) { @transfer_moves = proof_only(@transfer_moves + [move]) }
 
   if speed > 0 and edit @transfer is some(latest) and latest.stage is :playing {

@@ -970,7 +970,9 @@ test "whatever callers do, a log is own on just the connection that ordered its 
 ) with scenarios {
   with_speedup(20, () => {
     expect ask("operator", Command.load.line) == "ok"
-    for caller in Name.all { expect ask(caller.name, "log").starts_with("error no_transfer ") }
+    for caller in Name.all {
+      expect ask(caller.name, "log").starts_with("error no_transfer ")
+    }
 
     var has_log = false, owner: Name? = none
     for (caller, action) in steps {

@@ -3,7 +3,8 @@
 A simulated reel-to-reel deck, for trying an archive's transfer software before it meets the only
 copy of a recording. Callers load a described reel over TCP, and play, wind, locate or transfer.
 The deck models the size and inertia of both reels, corrects its slipping counter from their speeds,
-slows for fragile stretches and splices, and mutes restricted passages.
+slows for fragile stretches and splices, and mutes restricted passages. There are no audio samples,
+so the deck only reports whether its output is live or muted.
 
     stet build
     tmp/main --listen 127.0.0.1:9000 --speedup 10
@@ -43,7 +44,8 @@ Each is one line, of at most 256 KiB, and gets one line back: `ok`, `ok JSON` or
 | `passes` | Reports how often each metre has passed the heads, joining neighbours with equal counts |
 | `describe` | Reports the reel's description, with its defaults filled in |
 
-`play`, `wind`, `locate`, `transfer` and `stop` reply at once, and replace the order before them.
+`play`, `wind`, `locate`, `transfer` and `stop` reply at once, and replace the order before them,
+whoever sent it. The tape carries on when its caller disconnects.
 
 The error codes are `no_reel`, `already_loaded`, `moving`, `past_end`, `too_heavy`, `no_transfer`,
 `too_late`, `timed_out` and `bad_argument`. After `unknown_command`, `too_long`, `full` or
@@ -57,7 +59,8 @@ The error codes are `no_reel`, `already_loaded`, `moving`, `past_end`, `too_heav
 From its `ok` until the unload, the new marks count just as if they had come with the load, for
 every caller. `describe` lists them after the older ones of their kind, in the order given, repeats
 included. `mark` isn't an order, so the tape may be running. The order and any open waits carry on,
-and the position, the pass counts and whatever has been logged stay as they are.
+and the position, the pass counts and whatever has been logged stay as they are. Tape that was
+heard before the mark is logged as it sounded.
 
 A `mark` that's refused adds none of its marks, and the connection stays open.
 
@@ -118,6 +121,11 @@ A bare `wait` lasts as long as the deck takes, and never gets `timed_out`. `wait
 `timed_out` when its time is up, and **the lines behind it are then still carried out.** So use a
 bare `wait` before any line that would cut a transfer off, such as a rewind.
 
+A `wait` counts real seconds, whatever the speedup, and holds back the later lines on its
+connection. It follows the deck and not one caller's order, and by the time that its reply arrives,
+another caller may have moved the deck on. A connection that's silent for 60 s is closed, unless
+it's in a `wait`.
+
 ### Leaving during a wait
 **In a script, keep the sending side open until each `wait` has replied.** A caller that closes its
 connection, or only its sending side, has left. `nc -N` does that at the end of its input.
@@ -130,8 +138,9 @@ A `wait` that finds the deck at rest is answered at once. Whole lines with no op
 them are carried out and answered, even if the caller has closed its sending side.
 
 **Queue at most 64 KiB behind a `wait`.** Beyond that, TCP may hold the caller's close back behind
-its lines, so its leaving can't be seen. It then keeps its connection, and its lines may be carried
-out when the `wait` ends. One `load` with many marks can be that long, so send it after the reply.
+its lines, so its leaving can't be seen. It then keeps its place for as long as the `wait` lasts,
+which for a bare `wait` has no limit, and its lines may be carried out when the `wait` ends. One
+`load` with many marks can be that long, so send it after the reply.
 
 ### Describing a reel
 | Field | Range | Default |
@@ -147,6 +156,8 @@ out when the `wait` ends. One `load` with many marks can be that long, so send i
 | `splices_mm` | up to 1000 positions | none |
 | `splice_speed_mm_s` | 1 to 5000, as is any speed limit | 400 |
 | `restricted` | up to 1000 of `{"from_mm", "to_mm"}` | none |
+
+A description with any other field, or with a mark past the end of the tape, gets `bad_argument`.
 
 ### The status
 | Field | Meaning |
@@ -235,7 +246,8 @@ values in a reply. Reading that line and writing the JSON are only tested. So is
   tape, and has its edges and times in the right places.
 - That the uncertainty is small. On a standard reel, it's a fraction of a millimetre after a fast
   wind. It grows at a crawl, where the reels say little: about 2 mm has been seen on that reel. On
-  the largest, it has reached 29 mm in one crawl, and 56 mm after crawling to and fro.
+  the largest, it has reached 29 mm in one crawl, and 56 mm after crawling to and fro. After such a
+  crawl, a locate has missed by 29 mm.
 - That the deck brakes briskly, at about 1.2 m/s² on a standard reel. That sets how soon `stop`
   takes effect, and how far ahead a `mark` has to be.
 - That pass counts aren't higher than they should be.

@@ -119,9 +119,22 @@ test "a reel that couldn't be braked without overstraining its tape is refused" 
   })
 }
 
+test "with no reel, a line that can't be read is refused for that first" with scenarios {
+  with_server(() => {
+    for line in [`mark {}`, "transfer 9 5", "wait x"] {
+      expect ask("a", line).starts_with("error bad_argument ")
+    }
+
+    expect ask("a", "transfer 5 9") == "error no_reel no reel is loaded"
+    expect ask("a", "mark " + " ".repeat(262_144) + `{}`)
+      == "error too_long a line may have at most 262144 bytes"
+    expect ask("a", "status") == "error no_reel no reel is loaded"
+  })
+}
+
 test "a line that isn't a command closes the connection" with scenarios {
   with_server(() => {
-    reply = write_bytes("a", "eject\n{load_plain}\n", 1s)
+    reply = write_bytes("a", "{each("eject", "PLAY", "", " ")}\n{load_plain}\n", 1s)
     expect reply.bytes() == "error unknown_command goodbye\n"
     expect reply.is_closed()
     expect ask("b", "describe") == "error no_reel no reel is loaded"
@@ -655,6 +668,15 @@ test "passes are reported for the whole tape, and start again with each load" wi
   })
 }
 
+test "play at the end of the tape is taken, and changes nothing" with scenarios {
+  with_speedup(1000, () => {
+    expect ask("a", load_long) == "ok"
+    replies = run_script("a", ["wind forward", "wait", "play", "wait", "passes"])
+    expect replies[0] == "ok" and status_in(replies[1]).mode == "stopped"
+    expect replies[2..] == ["ok", replies[1], `ok [{"from_mm":0,"to_mm":360000,"passes":1}]`]
+  })
+}
+
 test "a much worn stretch is reported with every one of its passes" with scenarios {
   with_speedup(100, () => {
     expect ask("a", `load {"length_mm":3000}`) == "ok"
@@ -792,6 +814,19 @@ test "a transfer of the whole tape is off pitch at its ends, and at a splice" wi
     expect parts[0].from_mm == 0 and parts[0].to_mm < 250
     expect 4750 <= parts[2].from_mm <= 4950 and 5050 <= parts[2].to_mm <= 5250
     expect parts[4].from_mm > 9750 and parts[4].to_mm == 10_000
+  })
+}
+
+test "a bare transfer gets the same replies as one from the start to the end" with scenarios {
+  with_speedup(1000, () => {
+    bare = run_script("a", [load_long, "transfer", "wait", "log", "passes", "unload"])
+    expect run_script("a", [load_long, "transfer 0 360000", "wait", "log", "passes", "unload"])
+      == bare
+    expect bare[3]
+      == `ok {"from_mm":0,"to_mm":360000,"state":"done","parts":[`
+        + `{"from_mm":0,"to_mm":11,"kind":"off_pitch","at_s":0.000},`
+        + `{"from_mm":11,"to_mm":359985,"kind":"clean","at_s":0.112},`
+        + `{"from_mm":359985,"to_mm":360000,"kind":"off_pitch","at_s":1889.744}],"own":true}`
   })
 }
 
@@ -933,6 +968,24 @@ test "a play after a stopped transfer is heard, and so is braking from it" with 
   })
 }
 
+test "a play that replaces a transfer is heard from then on, and isn't logged" with scenarios {
+  with_speedup(10, () => {
+    _ = watch(
+      [load_long, "transfer 1000 10000"],
+      now => now.mode == "playing" and now.true_position_mm > 3000,
+    )
+
+    replies = run_script("a", ["play", "status", "log"])
+    given = status_in(replies[1])
+    expect replies[0] == "ok" and given.order == "play"
+    expect given.speed_mm_s == 190.5 and not given.muted
+    expect summary(log()) == "1000-10000 interrupted clean" and log().parts[0].from_mm == 1000
+
+    expect watch([], now => now.true_position_mm > 11_000).all(now => not now.muted)
+    expect ask("a", "log") == replies[2]
+  })
+}
+
 // ## Whose log it is
 
 test "a caller can tell that another's transfer of the same passage replaced its own"
@@ -944,6 +997,19 @@ test "a caller can tell that another's transfer of the same passage replaced its
     first = write_bytes("first", "", 1s).bytes().utf8_lossy()
     expect first.lines()[1] == clean_reply(1000, 10_000, own: false)
     expect second[2] == clean_reply(1000, 10_000, own: true)
+  })
+}
+
+test "a transfer that another caller stops is interrupted, and still its caller's own"
+    with scenarios {
+  with_speedup(10, () => {
+    expect ask("first", load_long + "\ntransfer 1000 10000\nwait\nlog") == "ok\nok"
+    _ = watch([], now => now.mode == "playing" and now.true_position_mm > 3000)
+    expect ask("second", "stop") == "ok"
+    first = write_bytes("first", "", 1s).bytes().utf8_lossy().lines().map(line => "{line}")
+    expect is_at_rest(status_in(first[0]))
+    expect first[1].contains(`"state":"interrupted"`) and first[1].ends_with(`"own":true}`)
+    expect ask("second", "log") == first[1].replace(`"own":true`, `"own":false`)
   })
 }
 
@@ -1084,6 +1150,22 @@ test "a running transfer mutes a passage that's restricted ahead of it" with sce
   })
 }
 
+test "tape that's restricted behind a running transfer is only muted in the next" with scenarios {
+  with_speedup(10, () => {
+    _ = watch(
+      [load_long, "transfer 1000 10000"],
+      now => now.mode == "playing" and now.true_position_mm > 3000,
+    )
+
+    expect run_script("a", [restrict(1500, 2000), "wait"])[0] == "ok"
+    expect ask("a", "log") == clean_reply(1000, 10_000, own: false)
+
+    _ = finish("transfer 1000 10000")
+    expect summary(log()) == "1000-10000 done clean muted clean"
+    expect log().parts.map(part => part.to_mm) == [1498, 2001, 10_000]
+  })
+}
+
 test "a looser mark is listed, loosens nothing, and goes with the unload" with scenarios {
   with_speedup(1000, () => {
     expect ask("a", load_marked) == "ok"
@@ -1166,6 +1248,19 @@ test "a mark that's too late to brake for is refused whole, and taken after a st
 
     _ = finish("stop")
     expect ask("a", line) == "ok" and describe().contains("[300000,24000]")
+  })
+}
+
+test "a mark that's too late and also past the end is refused as past the end" with scenarios {
+  with_speedup(10, () => {
+    expect ask("a", load_long + "\nwind forward") == "ok\nok"
+    as_loaded = describe()
+    while status().true_position_mm <= 20_000 {}
+    start = `mark {"fragile":[{"from_mm":0,"to_mm":360000,"max_speed_mm_s":100}]`
+    expect ask("a", start + "}").starts_with("error too_late ")
+    expect ask("a", start + `,"splices_mm":[360001]}`)
+      == "error bad_argument a mark is past the end of the tape"
+    expect describe() == as_loaded and status().order == "wind"
   })
 }
 

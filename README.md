@@ -272,6 +272,7 @@ model, and not about a real deck.
 ## The source
 - src/transport.stet is the deck, one tick at a time, and has the main claims. Some are about
   history.stet's record of every move, which only proofs keep. The longer proofs are in src/proofs/.
+- transport/planning.stet works out what an order asks for, and transport/mechanism.stet does it.
 - reel.stet and units.stet describe the tape. pack.stet, tension.stet and sensors.stet are its
   physics.
 - estimate.stet finds the position, governor.stet limits the speed and says when a mark is too late,

@@ -1,4 +1,6 @@
-// The deck with a reel on it, one tick at a time. Nothing here waits or reads a clock.
+// The deck with a reel on it, one tick at a time. Nothing here waits or reads a clock. This file
+// has what the deck can be told, and the claims about that. Its parts in transport/ carry the
+// orders out.
 //
 // `position` is where the tape really is. It only feeds the physics, and every decision is made
 // from `estimate`, as proofs/transport.stet shows.
@@ -7,7 +9,7 @@
 // constant can't change a rule. A tick is 8 ms, or 125 to the second.
 must only panic explicitly
 
-part proofs/transport
+part transport/planning, transport/mechanism, proofs/transport
 
 import ./estimate { Truth }
 import ./governor { Braking, Motion }
@@ -20,23 +22,11 @@ import ./transfer { Sound, Stage, Transfer }
 import ./units { Direction, Position, Span, Speed }
 import ./wear { Wear }
 
-// After every stop, the tape stands still for 200 ms.
-pub const settling_ticks = 25
-
-// A locate is over once the tape has stopped with its estimate this near the cue, in micrometres.
-pub const cue_tolerance = 500
-
-// A run-up needn't begin so exactly, and going back for a small miss would only wear the tape.
-const run_up_tolerance = 5000
-
 // What a caller last asked for. It goes back to `stop` once it has been carried out.
 pub type Order = stop | play | wind(Direction, Speed) | locate(cue: Position) | transfer(Passage)
 
 // What the mechanism is doing. It stays in `playing` or `winding` until it has finished braking.
 pub type Mode = stopped | settling(ticks_left: Size) | playing | winding
-
-// What an order asks of the mechanism at this moment.
-data Demand { mode: Mode, direction: Direction, speed: Speed }
 
 pub type Transport {
   pub readonly reel: Reel,
@@ -346,193 +336,3 @@ spec fn Transport.should_sound(self, to: Int) -> Bool {
 fn Transport.stage(self) -> Stage? { @transfer?.stage }
 
 fn Transport.is_transferring(self) -> Bool { @transfer?.is_running() else false }
-
-// The tape is still, and has no further to go in this stage of its transfer.
-fn Transport.move_transfer_on(edit self) {
-  proved require @allowed_speed(@demand()) == 0
-  proved require @transfer_moves.last() is some(move)
-    and move.is_still()
-    and move.to == @position
-    and move.estimate == @estimate
-
-  proof governor.only_an_end_stops(@reel, @estimate, @demand().direction, @braking)
-
-  edit latest = @transfer else return
-  if latest.stage is :playing {
-    latest.reach_end_of_tape(@estimate)
-  } else if latest.stage is :cueing and @mode is :stopped {
-    latest.begin_play(@estimate)
-  }
-}
-
-fn Transport.demand(self) -> Demand {
-  match @order {
-    :stop => @demand_to_stop()
-    :play => @demand_to_play()
-    :wind(direction, speed) => Demand { mode: :winding, direction, speed }
-    :locate(cue) => @demand_to_reach(cue, cue_tolerance)
-    :transfer(passage) => match @stage() {
-      some(:cueing) => @demand_to_run_up(passage)
-      some(:playing) => @demand_to_play()
-      else => @demand_to_stop()
-    }
-  }
-}
-
-fn Transport.demand_to_stop(self) -> Demand {
-  Demand { mode: :stopped, direction: @direction, speed: 0 }
-}
-
-fn Transport.demand_to_play(self) -> Demand {
-  Demand { mode: :playing, direction: :forward, speed: @reel.play_speed() }
-}
-
-// The run-up has to be long enough wherever the tape may be, so it's the front of the estimate
-// that's brought to its start. If there's no room for that, the tape goes back as far as it can.
-fn Transport.demand_to_run_up(self, passage: Passage) -> Demand {
-  // It only lets the tape rest short of the passage.
-  claim if result.direction is :forward or result.speed == 0 { @estimate.high < passage.start() }
-
-  cue = passage.run_up_start(@reel.play_speed(), @braking) - @estimate.reach()
-  if cue <= 0 {
-    return Demand { mode: :winding, direction: :back, speed: units.max_speed }
-  }
-
-  @demand_to_reach(cue, run_up_tolerance)
-}
-
-// A cue that's too near to brake for is overshot, and then approached from the other side.
-fn Transport.demand_to_reach(self, cue: Position, tolerance: Int) -> Demand {
-  here = @estimate.middle()
-  (direction, gap) = if cue >= here {
-    (Direction.forward, cue - here)
-  } else {
-    (Direction.back, here - cue)
-  }
-
-  has_arrived = @mode is :stopped and gap <= tolerance
-  speed = if has_arrived { 0 } else { governor.approach_speed(0, gap, @braking) }
-  Demand { mode: :winding, direction, speed }
-}
-
-fn Transport.allowed_speed(self, demand: Demand) -> Speed {
-  min(demand.speed, governor.top_speed(@reel, @estimate, demand.direction, @braking))
-}
-
-// Starts on the order, or ends it if there's no further to go and no stage of a transfer is left.
-fn Transport.engage(edit self) {
-  proved require @mode is :stopped
-
-  @stand_still()
-  demand = @demand()
-  if @allowed_speed(demand) == 0 {
-    if not @is_transferring() { @order = :stop }
-    return
-  }
-
-  @mode = demand.mode
-  @direction = demand.direction
-}
-
-fn Transport.settle(edit self, ticks_left: Size) {
-  proved require @mode == Mode.settling(ticks_left)
-
-  @stand_still()
-  @mode = if ticks_left > 1 { :settling(ticks_left - 1) } else { :stopped }
-}
-
-fn Transport.stand_still(edit self) {
-  @tension_mn = tension.at_steady_speed(@reel)
-  spec move = @move_from(@position, false)
-  @moves = proof_only(@moves + [move])
-  if @order is :transfer(_) { @transfer_moves = proof_only(@transfer_moves + [move]) }
-}
-
-spec fn Transport.move_from(self, from: Int, is_play: Bool) -> Move {
-  Move { from, to: @position, is_play, is_heard: @is_audible, estimate: @estimate, reel: @reel }
-}
-
-// Moves toward the allowed speed, or toward a stop if the order needs another mode or direction.
-fn Transport.next_speed(self) -> Speed {
-  claim @may_run_at(result)
-
-  demand = @demand()
-  is_engaged = demand.mode == @mode and demand.direction == @direction
-  target = if is_engaged { @allowed_speed(demand) } else { 0 }
-  speed = if target < @speed {
-    max(target, @speed - @braking)
-  } else {
-    min(target, @speed + tension.safe_acceleration(@reel, @estimate))
-  }
-
-  proof governor.estimate_is_cautious(@reel, @estimate, @position, @direction, @braking, target)
-  proof tension.safe_acceleration_is_safe(
-    @reel,
-    if target < @speed { @reel.whole_tape() } else { @estimate },
-    @position,
-    signed_change(@direction, @speed, speed),
-  )
-
-  speed
-}
-
-spec fn Transport.may_run_at(self, speed: Speed) -> Bool {
-  governor.allows(@reel, Span.at(@position), @direction, @braking, speed)
-    and (speed - @speed).abs() <= tension.max_acceleration
-    and tension.at(@reel, @position, signed_change(@direction, @speed, speed))
-      <= @reel.max_tension_mn
-    and if @mode is :playing { speed <= @reel.play_speed() }
-}
-
-fn signed_change(direction: Direction, from: Speed, to: Speed) -> Acceleration {
-  require -tension.max_acceleration <= to - from <= tension.max_acceleration
-
-  direction.signed(to) - direction.signed(from)
-}
-
-// Runs the tape for one tick, and reads the sensors.
-fn Transport.roll(edit self, speed: Speed) {
-  proved require @mode is :playing | :winding
-  proved require @may_run_at(speed)
-
-  proof governor.braking_is_enough(@reel, @position, @direction, @braking, speed)
-  @tension_mn = tension.at(@reel, @position, signed_change(@direction, @speed, speed))
-  @wear.record(@position, @direction, speed)
-  spec from = @position
-  @speed = speed
-  @position += @direction.signed(speed)
-
-  @readings = sensors.measure(@reel, @position, speed)
-  @counter = @counter.checked_add(@direction.signed(@readings.counted))
-    else panic("the counter needs millions of years to drift that far")
-  earliest = @estimate.low
-  spec truth = Truth { position: @position, speed }
-  @estimate = estimate.update(@reel, @estimate, @direction, @readings, proof_only(truth))
-
-  is_wanted = not @is_passage_only or (@transfer?.wants(@estimate, speed) else false)
-  @is_audible = @mode is :playing
-    and speed > 0
-    and is_wanted
-    and not @reel.is_restricted_within(earliest, @estimate.high)
-
-  spec move = Move {
-    from,
-    to: @position,
-    is_play: @mode is :playing,
-    is_heard: @is_audible,
-    estimate: @estimate,
-    reel: @reel,
-  }
-
-  @moves = proof_only(@moves + [move])
-  proof history.heard_tape_stays_heard(@transfer_moves, move, @reel.play_speed())
-  proof history.played_tape_stays_played(@transfer_moves, move, @reel.length())
-  if @order is :transfer(_) { @transfer_moves = proof_only(@transfer_moves + [move]) }
-
-  if speed > 0 and edit @transfer is some(latest) and latest.stage is :playing {
-    heard = if speed == @reel.play_speed() { Sound.clean } else { Sound.off_pitch }
-    latest.record(if @is_audible { heard } else { :muted }, @estimate, speed)
-  }
-
-  if speed == 0 { @mode = :settling(settling_ticks) }
-}

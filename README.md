@@ -273,10 +273,10 @@ model, and not about a real deck.
 - src/transport.stet is the deck, one tick at a time, and has the main claims. Some are about
   history.stet's record of every move, which only proofs keep. The longer proofs are in src/proofs/.
 - transport/planning.stet works out what an order asks for, and transport/mechanism.stet does it.
-- reel.stet and units.stet describe the tape. pack.stet, tension.stet and sensors.stet are its
+- order.stet lists the orders, and reel.stet and units.stet describe the tape. pack.stet, tension.stet and sensors.stet are its
   physics.
 - estimate.stet finds the position, governor.stet limits the speed and says when a mark is too late,
-  and wear.stet counts passes.
+  output.stet says when the deck is muted, and wear.stet counts passes.
 - passage.stet places a transfer's run-up, and transfer.stet keeps its stage and its log.
 - main.stet, talk.stet, callers.stet, protocol.stet, report.stet, state.stet, waits.stet and
   metronome.stet are the server.

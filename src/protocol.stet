@@ -1,8 +1,8 @@
 // The lines that callers send, and the lines that they get back. README.md describes both.
 import json { Json }
+import ./order { Order }
 import ./passage { Passage }
 import ./reel { Marks, Millimetres, Reel }
-import ./transport { Order }
 import ./units { Direction, SpeedMmPerSecond, max_speed, max_speed_mm_s, um_per_mm }
 
 pub type Request =

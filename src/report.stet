@@ -59,7 +59,7 @@ pub fn status(deck: Transport) -> Status {
   claim result.counter_mm.units == deck.counter
   claim result.speed_mm_s.units == deck.direction.signed(deck.speed) * 125
   claim result.tension_mn == deck.tension_mn
-  claim result.muted == not deck.is_audible
+  claim result.muted == not deck.output.is_audible
 
   Status {
     mode: match deck.mode {
@@ -81,7 +81,7 @@ pub fn status(deck: Transport) -> Status {
     counter_mm: Thousandths.units(deck.counter),
     speed_mm_s: Thousandths.units(deck.direction.signed(deck.speed * ticks_per_second)),
     tension_mn: deck.tension_mn,
-    muted: not deck.is_audible,
+    muted: not deck.output.is_audible,
     supply: reel_status(deck.reel, deck.reel.length() - deck.position, deck.readings.supply),
     take_up: reel_status(deck.reel, deck.position, deck.readings.take_up),
   }

@@ -1,6 +1,6 @@
 import math { pi }
+import ./order { Order }
 import ./passage { Passage }
-import ./transport { Order }
 import ./units { max_speed }
 
 const standard = Reel { length_mm: 762_000 }

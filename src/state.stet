@@ -5,10 +5,11 @@ must only panic explicitly
 import shared_state { SharedState, Tx }
 import tasks
 import ./callers { CallerId }
+import ./order { Order }
 import ./passage { Passage }
 import ./reel { Marks, Reel }
 import ./report { Status, TransferLog }
-import ./transport { Order, TooLate, Transport }
+import ./transport { TooLate, Transport }
 import ./waits { WaitId, Waits }
 
 pub const order_given = tasks.Notify.new()

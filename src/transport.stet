@@ -14,16 +14,15 @@ part transport/planning, transport/mechanism, proofs/transport
 import ./estimate { Truth }
 import ./governor { Braking, Motion }
 import ./history { Move }
+import ./order { Order }
+import ./output { Gate, Output }
 import ./passage { Passage }
 import ./reel { Marks, Reel }
 import ./sensors { Readings }
 import ./tension { Acceleration }
-import ./transfer { Sound, Stage, Transfer }
+import ./transfer { Stage, Transfer }
 import ./units { Direction, Position, Span, Speed }
 import ./wear { Wear }
-
-// What a caller last asked for. It goes back to `stop` once it has been carried out.
-pub type Order = stop | play | wind(Direction, Speed) | locate(cue: Position) | transfer(Passage)
 
 // What the mechanism is doing. It stays in `playing` or `winding` until it has finished braking.
 pub type Mode = stopped | settling(ticks_left: Size) | playing | winding
@@ -40,10 +39,9 @@ pub type Transport {
   pub readonly readings: Readings = Readings {},
   pub readonly counter: Int = 0,  // the roller's own count, which is never corrected
   pub readonly estimate: Span = Span { low: 0, high: 0 },
-  pub readonly is_audible: Bool = false,  // whether the tape that passed in the last tick was heard
+  pub readonly output: Output = Output.new(),
   pub readonly wear: Wear,
-  pub readonly transfer: Transfer? = none,     // the latest one, which outlasts its order
-  pub readonly is_passage_only: Bool = false,  // whether only a running transfer may be heard
+  pub readonly transfer: Transfer? = none,  // the latest one, which outlasts its order
   pub readonly moves: ProofOnly<List<Move>> = proof_only([]),
   pub readonly transfer_moves: ProofOnly<List<Move>> = proof_only([]),  // those made for `transfer`
   pub readonly later_orders: ProofOnly<List<Order>> = proof_only([]),   // given since `transfer`
@@ -81,7 +79,7 @@ pub type Transport {
   claim if @mode is :playing { @direction is :forward and @speed <= @reel.play_speed() }
 
   // **Nothing restricted is heard,** even for part of a tick, and nor is a wind.
-  claim if @is_audible {
+  claim if @output.is_audible {
     @mode is :playing and @speed > 0 and every passage in @reel.restricted {
       @position < passage.from_mm * 1000 or passage.to_mm * 1000 < @position - @speed
     }
@@ -98,13 +96,22 @@ pub type Transport {
 
   // **From a transfer until the next `play`, nothing is heard outside its passage,** beyond twice
   // the uncertainty and one tick's travel. Once another order has replaced it, nothing is at all.
-  claim if @transfer is some(latest) and not @later_orders.has(:play) and @is_audible {
+  claim if @transfer is some(latest) and not @later_orders.has(:play) and @output.is_audible {
     @later_orders.is_empty()
       and latest.passage.from_mm * 1000 - 2 * @estimate.reach() < @position
       and @position - @speed < latest.passage.to_mm * 1000 + 2 * @estimate.reach()
   }
 
-  claim @is_passage_only == (@transfer is not none and not @later_orders.has(:play))
+  // Why that holds: a transfer closes the gate to all but its passage, a later order other than
+  // `play` shuts it, and only a `play` opens it again.
+  claim @output.gate
+    == if @transfer is none or @later_orders.has(:play) {
+      Gate.open
+    } else if @later_orders.is_empty() {
+      Gate.passage_only
+    } else {
+      Gate.shut
+    }
 
   // **All tape that's logged as clean was heard in that transfer, at exactly the play speed.**
   claim if @transfer is some(latest) {
@@ -157,15 +164,14 @@ pub fn Transport.give(edit self, order: Order) {
   claim identical(self, Transport {
     ..old self,
     order,
-    is_audible: @is_audible,
+    output: @output,
     transfer: @transfer,
-    is_passage_only: @is_passage_only,
     transfer_moves: @transfer_moves,
     later_orders: @later_orders,
   })
 
   claim @later_orders == if order is :transfer(_) { [] } else { old @later_orders + [order] }
-  claim @is_audible == (old @is_audible and not @is_passage_only)
+  claim @output.is_audible == (old @output.is_audible and @output.gate is :open)
 
   // A transfer starts a new log. Any other order keeps the log, and interrupts it if it isn't done.
   claim if order is :transfer(passage) {
@@ -186,14 +192,11 @@ pub fn Transport.give(edit self, order: Order) {
   if order is :transfer(passage) {
     @transfer = Transfer.new(passage)
     @transfer_moves = proof_only([])
-    @is_passage_only = true
   } else if edit @transfer is some(latest) {
     latest.interrupt()
-    if order is :play { @is_passage_only = false }
   }
 
-  // A caller may ask for the status before the next tick.
-  if @is_passage_only { @is_audible = false }
+  @output.follow_order(order)
 }
 
 // The tape is going too fast to keep to a new mark's limit.
@@ -206,11 +209,12 @@ pub fn Transport.mark(edit self, marks: Marks) {
   claim if succeeds { @reel.is_marked_copy(old @reel, marks) } else { identical(self, old self) }
 
   // **It leaves the order, the motion, the pass counts and the log as they are.**
-  claim identical(self, Transport { ..old self, reel: @reel, is_audible: @is_audible })
+  claim identical(self, Transport { ..old self, reel: @reel, output: @output })
+  claim @output.gate == old @output.gate
 
   // It only changes the sound by muting tape that it may have restricted.
-  claim @is_audible == old @is_audible
-    or (not @is_audible and any passage in marks.restricted {
+  claim @output.is_audible == old @output.is_audible
+    or (not @output.is_audible and any passage in marks.restricted {
       passage.from_mm * 1000 <= @estimate.high and @estimate.low - @speed <= passage.to_mm * 1000
     })
 
@@ -224,11 +228,7 @@ pub fn Transport.mark(edit self, marks: Marks) {
 
   proof governor.marks_are_in_time(motion, @position, @reel, marks, reel)
 
-  // A caller may ask for the status before the next tick.
-  if marks.restricted.any(passage => passage.touches(@estimate.low - @speed, @estimate.high)) {
-    @is_audible = false
-  }
-
+  @output.follow_marks(marks, @estimate, @speed)
   @reel = reel
 }
 
@@ -301,7 +301,7 @@ pub fn Transport.tick(edit self) {
   claim if @mode is :playing
       and @speed > 0
       and (old self).should_sound(@position)
-      and not @is_audible {
+      and not @output.is_audible {
     any passage in @reel.restricted {
       passage.from_mm * 1000 <= @estimate.high and old @estimate.low <= passage.to_mm * 1000
     }

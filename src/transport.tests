@@ -1,4 +1,5 @@
 import ./reel { Fragile, HubDiameter, Inertia, PlaySpeed, Restricted, Tension, Thickness, Width }
+import ./transfer { Sound }
 import ./units { max_speed, ticks_per_second }
 
 const short_reel = Reel { length_mm: 60_000 }
@@ -176,8 +177,8 @@ test "play is muted through restricted passages, and for at most 3 mm around the
 
   var deck = threaded(reel), was_audible = false, edges = List<Int>()
   deck.finish(:play, now => {
-    if now.is_audible != was_audible { edges.push(now.position - now.speed) }
-    was_audible = now.is_audible
+    if now.output.is_audible != was_audible { edges.push(now.position - now.speed) }
+    was_audible = now.output.is_audible
   })
 
   expect edges.size == 6 and edges[0] == 0 and edges[5] == deck.position
@@ -187,7 +188,7 @@ test "play is muted through restricted passages, and for at most 3 mm around the
 
 test "a wind is never heard, even at play speed" {
   var deck = threaded(Reel { length_mm: 2000 })
-  deck.finish(:wind(:forward, 1524), now => { expect not now.is_audible })
+  deck.finish(:wind(:forward, 1524), now => { expect not now.output.is_audible })
 }
 
 // ## Transfers
@@ -213,7 +214,7 @@ test "a transfer plays all of its passage once, at play speed, from any place or
 
   var heard = List<Span>()
   deck.finish(transfer_of(20_000, 21_000), now => {
-    if now.is_audible {
+    if now.output.is_audible {
       expect now.speed == now.reel.play_speed()
       heard.push(Span { low: now.position - now.speed, high: now.position })
     }
@@ -228,17 +229,17 @@ test "a transfer plays all of its passage once, at play speed, from any place or
 test "a transfer mutes the tape as it's given, and only a play that replaces it is heard" {
   var deck = threaded(Reel { ..short_reel, play_ips: 30, max_tension_mn: 100 })
   deck.run_for(:play, 1)
-  expect deck.is_audible
+  expect deck.output.is_audible
   deck.give(transfer_of(10_000, 11_000))
   while deck.mode is not :playing or deck.position < 8_000_000 {
-    expect not deck.is_audible
+    expect not deck.output.is_audible
     deck.tick()
   }
 
   order = each(Order.play, :stop)
   deck.give(order)
   deck.tick()
-  expect deck.is_audible == (order is :play)
+  expect deck.output.is_audible == (order is :play)
 }
 
 test "play that's still braking for a transfer stays muted when that transfer is replaced" {
@@ -246,7 +247,7 @@ test "play that's still braking for a transfer stays muted when that transfer is
   deck.run_for(:play, 1)
   deck.give(transfer_of(0, 1000))
   order = each(Order.stop, :wind(:back, max_speed), :locate(5_000_000))
-  deck.finish(order, now => { expect not now.is_audible })
+  deck.finish(order, now => { expect not now.output.is_audible })
 
   deck.check_transfer(Passage { from_mm: 100, to_mm: 1000 })
   expect deck.transfer is some(latest) and latest.parts.all(part => part.sound is :clean)
@@ -326,7 +327,9 @@ fn Transport.check_marks_between(self, low: Int, high: Int) {
   }
 
   for passage in @reel.restricted {
-    if passage.from_mm * 1000 <= high and low <= passage.to_mm * 1000 { expect not @is_audible }
+    if passage.from_mm * 1000 <= high and low <= passage.to_mm * 1000 {
+      expect not @output.is_audible
+    }
   }
 
   expect @tension_mn <= @reel.max_tension_mn
@@ -352,9 +355,9 @@ test "restricting the tape at the heads mutes it at once, and restricting other 
     deck.mark(Marks { restricted: [Restricted { from_mm: place_mm, to_mm: place_mm }] })
   }
 
-  expect deck.is_audible
+  expect deck.output.is_audible
   deck.mark(Marks { restricted: [Restricted { from_mm: here_mm, to_mm: here_mm }] })
-  expect not deck.is_audible and deck.order is :play
+  expect not deck.output.is_audible and deck.order is :play
 }
 
 // ## Generated sessions
@@ -462,13 +465,13 @@ fn Transport.transfer_and_watch(edit self, passage: Passage) -> List<Played> {
     if now.mode is :stopped { has_stopped = true }
     if has_stopped and now.mode is :playing and now.speed > 0 {
       heard = if now.speed == now.reel.play_speed() { Sound.clean } else { Sound.off_pitch }
-      sound = if now.is_audible { heard } else { Sound.muted }
+      sound = if now.output.is_audible { heard } else { Sound.muted }
       from = now.position - now.speed
       played.push(Played { from, to: now.position, sound, doubt, reported: now.estimate })
     }
 
     doubt = 2 * now.estimate.reach()
-    if now.is_audible {
+    if now.output.is_audible {
       expect has_stopped and passage.from_mm * 1000 - doubt <= now.position
       expect now.position - now.speed <= passage.to_mm * 1000 + doubt
     }
@@ -677,7 +680,7 @@ test "a transfer that's marked as it runs still ends, and never logs tape as bet
     deck.check_last_move()
     ticks += 1
     moved = Span { low: deck.position - deck.speed, high: deck.position }
-    if deck.speed > 0 and not deck.is_audible { flawed.push((moved, :muted)) }
+    if deck.speed > 0 and not deck.output.is_audible { flawed.push((moved, :muted)) }
     if 0 < deck.speed < deck.reel.play_speed() { flawed.push((moved, :off_pitch)) }
   }
 

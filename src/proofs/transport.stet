@@ -47,8 +47,7 @@ spec fn knows_the_same(one: Transport, other: Transport) -> Bool {
     and one.readings == other.readings
     and one.counter == other.counter
     and one.estimate == other.estimate
-    and one.is_audible == other.is_audible
-    and one.is_passage_only == other.is_passage_only
+    and one.output == other.output
     and identical(one.transfer, other.transfer)
 }
 

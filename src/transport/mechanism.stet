@@ -34,7 +34,14 @@ fn Transport.stand_still(edit self) {
 }
 
 spec fn Transport.move_from(self, from: Int, is_play: Bool) -> Move {
-  Move { from, to: @position, is_play, is_heard: @is_audible, estimate: @estimate, reel: @reel }
+  Move {
+    from,
+    to: @position,
+    is_play,
+    is_heard: @output.is_audible,
+    estimate: @estimate,
+    reel: @reel,
+  }
 }
 
 // Moves toward the allowed speed, or toward a stop if the order needs another mode or direction.
@@ -90,21 +97,19 @@ fn Transport.roll(edit self, speed: Speed) {
   @readings = sensors.measure(@reel, @position, speed)
   @counter = @counter.checked_add(@direction.signed(@readings.counted))
     else panic("the counter needs millions of years to drift that far")
-  earliest = @estimate.low
+  before = @estimate
   spec truth = Truth { position: @position, speed }
   @estimate = estimate.update(@reel, @estimate, @direction, @readings, proof_only(truth))
 
-  is_wanted = not @is_passage_only or (@transfer?.wants(@estimate, speed) else false)
-  @is_audible = @mode is :playing
-    and speed > 0
-    and is_wanted
-    and not @reel.is_restricted_within(earliest, @estimate.high)
+  if @mode is :playing {
+    @output.follow_play(@reel, @transfer, before, @estimate, speed)
+  }
 
   spec move = Move {
     from,
     to: @position,
     is_play: @mode is :playing,
-    is_heard: @is_audible,
+    is_heard: @output.is_audible,
     estimate: @estimate,
     reel: @reel,
   }
@@ -115,8 +120,7 @@ fn Transport.roll(edit self, speed: Speed) {
   if @order is :transfer(_) { @transfer_moves = proof_only(@transfer_moves + [move]) }
 
   if speed > 0 and edit @transfer is some(latest) and latest.stage is :playing {
-    heard = if speed == @reel.play_speed() { Sound.clean } else { Sound.off_pitch }
-    latest.record(if @is_audible { heard } else { :muted }, @estimate, speed)
+    latest.record(@output.sound(@reel, speed), @estimate, speed)
   }
 
   if speed == 0 { @mode = :settling(settling_ticks) }

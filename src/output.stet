@@ -40,12 +40,12 @@ pub fn Output.follow_marks(edit self, marks: Marks, heads: Span, speed: Speed) {
   }
 }
 
-// A tick of play has taken the heads from somewhere in `before` to somewhere in `heads`. Play
-// always ends with a tick at no speed, so the output is muted in every other mode.
-pub fn Output.follow_play(
+// A tick has taken the heads from somewhere in `before` to somewhere in `heads`.
+pub fn Output.follow_tick(
   edit self,
   reel: Reel,
   transfer: Transfer?,
+  is_play: Bool,
   before: Span,
   heads: Span,
   speed: Speed,
@@ -56,11 +56,13 @@ pub fn Output.follow_play(
     :shut => false
   }
 
-  @is_audible =
-    speed > 0 and is_let_through and not reel.is_restricted_within(before.low, heads.high)
+  @is_audible = is_play
+    and speed > 0
+    and is_let_through
+    and not reel.is_restricted_within(before.low, heads.high)
 }
 
-// How the last tick of play sounded, for a transfer's log.
+// How the last tick sounded, for a transfer's log.
 pub fn Output.sound(self, reel: Reel, speed: Speed) -> Sound {
   if not @is_audible { return :muted }
   if speed == reel.play_speed() { :clean } else { :off_pitch }

@@ -81,8 +81,12 @@ pub fn Transfer.wants(self, heads: Span, speed: Speed) -> Bool {
   @stage is :playing and @passage.may_be_in_tick(heads, speed)
 }
 
-// Records a tick of play that ended in `heads`.
-pub fn Transfer.record(edit self, sound: Sound, heads: Span, speed: Speed) {
+// Follows a tick that ended in `heads`. It's only recorded if tape was played for this transfer.
+pub fn Transfer.follow_tick(edit self, sound: Sound, heads: Span, speed: Speed) {
+  if @stage is :playing and speed > 0 { @record(sound, heads, speed) }
+}
+
+fn Transfer.record(edit self, sound: Sound, heads: Span, speed: Speed) {
   proved require @stage is :playing
 
   // Tape is only newly logged as clean if it has gone by, and no flaw may have touched it.

@@ -255,7 +255,7 @@ spec fn Transport.is_clear_of(self, from_mm: Int, to_mm: Int, max_speed_mm_s: In
 pub fn Transport.tick(edit self) {
   // The tape moves by just its speed, on the same reel.
   claim @position == old @position + @direction.signed(@speed) and @reel == old @reel
-  claim @moves == old @moves + [@move_from(old @position, old @mode is :playing)]
+  claim @moves == old @moves + [(old self).move_to(@position, @estimate, @output)]
   claim @transfer_moves
     == old @transfer_moves + if old @order is :transfer(_) { @moves.last_items(1) } else { [] }
 
@@ -318,7 +318,7 @@ pub fn Transport.tick(edit self) {
   match @mode {
     :stopped => @engage()
     :settling(left) => @settle(left)
-    :playing | :winding => @roll(@next_speed())
+    :playing | :winding => @drive()
   }
 
   if @speed == 0 and @is_transferring() and @allowed_speed(@demand()) == 0 { @move_transfer_on() }

@@ -27,21 +27,19 @@ fn Transport.settle(edit self, ticks_left: Size) {
 }
 
 fn Transport.stand_still(edit self) {
+  proved require @mode is :stopped | :settling(_)
+
   @tension_mn = tension.at_steady_speed(@reel)
-  spec move = @move_from(@position, false)
-  @moves = proof_only(@moves + [move])
-  if @order is :transfer(_) { @transfer_moves = proof_only(@transfer_moves + [move]) }
+  spec move = @move_to(@position, @estimate, @output)
+  record_move(edit @moves, edit @transfer_moves, @order, proof_only(move))
 }
 
-spec fn Transport.move_from(self, from: Int, is_play: Bool) -> Move {
-  Move {
-    from,
-    to: @position,
-    is_play,
-    is_heard: @output.is_audible,
-    estimate: @estimate,
-    reel: @reel,
-  }
+// Plays or winds. Whenever that ends, the deck settles before it does anything else.
+fn Transport.drive(edit self) {
+  proved require @mode is :playing | :winding
+
+  @roll(@next_speed())
+  if @speed == 0 { @mode = :settling(settling_ticks) }
 }
 
 // Moves toward the allowed speed, or toward a stop if the order needs another mode or direction.
@@ -82,15 +80,16 @@ fn signed_change(direction: Direction, from: Speed, to: Speed) -> Acceleration {
   direction.signed(to) - direction.signed(from)
 }
 
-// Runs the tape for one tick, and reads the sensors.
+// Moves the tape by `speed`, and has the sensors, the output and the log follow it. These steps
+// can't be methods, since Transport's claims only hold again after the last of them.
 fn Transport.roll(edit self, speed: Speed) {
   proved require @mode is :playing | :winding
   proved require @may_run_at(speed)
 
+  spec start = self
   proof governor.braking_is_enough(@reel, @position, @direction, @braking, speed)
   @tension_mn = tension.at(@reel, @position, signed_change(@direction, @speed, speed))
   @wear.record(@position, @direction, speed)
-  spec from = @position
   @speed = speed
   @position += @direction.signed(speed)
 
@@ -99,31 +98,17 @@ fn Transport.roll(edit self, speed: Speed) {
     else panic("the counter needs millions of years to drift that far")
   before = @estimate
   spec truth = Truth { position: @position, speed }
-  @estimate = estimate.update(@reel, @estimate, @direction, @readings, proof_only(truth))
+  @estimate = estimate.update(@reel, before, @direction, @readings, proof_only(truth))
 
-  if @mode is :playing {
-    @output.follow_play(@reel, @transfer, before, @estimate, speed)
+  @output.follow_tick(@reel, @transfer, @mode is :playing, before, @estimate, speed)
+  if edit @transfer is some(latest) {
+    latest.follow_tick(@output.sound(@reel, speed), @estimate, speed)
   }
 
-  spec move = Move {
-    from,
-    to: @position,
-    is_play: @mode is :playing,
-    is_heard: @output.is_audible,
-    estimate: @estimate,
-    reel: @reel,
-  }
-
-  @moves = proof_only(@moves + [move])
+  spec move = start.move_to(@position, @estimate, @output)
   proof history.heard_tape_stays_heard(@transfer_moves, move, @reel.play_speed())
   proof history.played_tape_stays_played(@transfer_moves, move, @reel.length())
-  if @order is :transfer(_) { @transfer_moves = proof_only(@transfer_moves + [move]) }
-
-  if speed > 0 and edit @transfer is some(latest) and latest.stage is :playing {
-    latest.record(@output.sound(@reel, speed), @estimate, speed)
-  }
-
-  if speed == 0 { @mode = :settling(settling_ticks) }
+  record_move(edit @moves, edit @transfer_moves, @order, proof_only(move))
 }
 
 // The tape is still, and has no further to go in this stage of its transfer.
@@ -142,4 +127,22 @@ fn Transport.move_transfer_on(edit self) {
   } else if latest.stage is :cueing and @mode is :stopped {
     latest.begin_play(@estimate)
   }
+}
+
+// ## The record that only proofs keep
+
+// The move that a tick from here makes, if it leaves the deck with these.
+spec fn Transport.move_to(self, to: Int, estimate: Span, output: Output) -> Move {
+  is_play = @mode is :playing
+  Move { from: @position, to, is_play, is_heard: output.is_audible, estimate, reel: @reel }
+}
+
+fn record_move(
+  edit moves: ProofOnly<List<Move>>,
+  edit transfer_moves: ProofOnly<List<Move>>,
+  order: Order,
+  move: ProofOnly<Move>,
+) {
+  moves = proof_only(moves + [move])
+  if order is :transfer(_) { transfer_moves = proof_only(transfer_moves + [move]) }
 }

@@ -278,5 +278,6 @@ model, and not about a real deck.
 - estimate.stet finds the position, governor.stet limits the speed and says when a mark is too late,
   output.stet says when the deck is muted, and wear.stet counts passes.
 - passage.stet places a transfer's run-up, and transfer.stet keeps its stage and its log.
+- refusal.stet has every error, and says which of them close the connection.
 - main.stet, talk.stet, callers.stet, protocol.stet, report.stet, state.stet, waits.stet and
   metronome.stet are the server.

@@ -46,5 +46,14 @@ test "a reel may have 1000 marks of each kind, and no more" {
 expect parse("wind forward") == Request.give(:wind(:forward, 40_000))
 expect parse("  wind  back  250 \r") == Request.give(:wind(:back, 2000))
 expect parse("wait") == Request.wait(none)
-expect parse("wait 99999999999999999999") fails BadLine.bad_argument(_)
-expect parse("") fails BadLine.unknown_command
+expect parse("wait 99999999999999999999") fails Refusal.bad_argument(_)
+expect parse("") fails Refusal.unknown_command
+
+test too_long {
+  " mark \{" => :mark_too_long
+  "mark    " => :mark_too_long
+  "    mark" => :line_too_long
+  "mark\t\t" => :line_too_long
+  "marks \{" => :line_too_long
+  "load \{"  => :line_too_long
+}

@@ -2,6 +2,7 @@
 must not panic
 
 import json { Json }
+import ./refusal { Refusal }
 import ./units { Position, Span, Speed, SpeedMmPerSecond, max_length_mm, um_per_mm }
 
 const max_marks = 1000
@@ -61,13 +62,7 @@ pub data Marks {
 
 pub Marks is Json
 
-// Why marks can't go on a reel.
-pub table Misfit | message: Str {
-  past_end       | "a mark is past the end of the tape"
-  too_many       | "the reel would have over 1000 marks of one kind"
-}
-
-pub fn Reel.with_marks(self, marks: Marks) -> Reel fails Misfit {
+pub fn Reel.with_marks(self, marks: Marks) -> Reel fails Refusal {
   // **Every new mark goes after the older ones of its kind,** and nothing else changes.
   claim if succeeds { result.is_marked_copy(self, marks) }
   claim succeeds == @has_room_for(marks)
@@ -75,13 +70,13 @@ pub fn Reel.with_marks(self, marks: Marks) -> Reel fails Misfit {
   if @fragile.size + marks.fragile.size > max_marks
       or @splices_mm.size + marks.splices_mm.size > max_marks
       or @restricted.size + marks.restricted.size > max_marks {
-    fail Misfit.too_many
+    fail Refusal.too_many_marks
   }
 
   if marks.fragile.any(stretch => stretch.to_mm > @length_mm)
       or marks.splices_mm.any(splice => splice > @length_mm)
       or marks.restricted.any(passage => passage.to_mm > @length_mm) {
-    fail Misfit.past_end
+    fail Refusal.mark_past_end
   }
 
   Reel {

@@ -18,13 +18,13 @@ test "a new mark may touch the end of the tape, but not pass it" {
   kind = each(0..3)
   reel = Reel { length_mm: 9 }
   expect reel.with_marks(marks_at(kind, 9, 1)) != reel
-  expect reel.with_marks(marks_at(kind, 10, 1)) fails Misfit.past_end
+  expect reel.with_marks(marks_at(kind, 10, 1)) fails Refusal.mark_past_end
 }
 
 test "old and new marks of one kind may come to 1000, and no more" {
   kind = each(0..3)
   reel = Reel { length_mm: 9 }.with_marks(marks_at(kind, 1, 600))
   expect reel.with_marks(marks_at(kind, 2, 400)) != reel
-  expect reel.with_marks(marks_at(kind, 2, 401)) fails Misfit.too_many
+  expect reel.with_marks(marks_at(kind, 2, 401)) fails Refusal.too_many_marks
   expect reel.with_marks(marks_at((kind + 1) % 3, 2, 1000)) != reel
 }

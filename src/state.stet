@@ -8,8 +8,9 @@ import ./callers { CallerId }
 import ./order { Order }
 import ./passage { Passage }
 import ./reel { Marks, Reel }
+import ./refusal { Refusal }
 import ./report { Status, TransferLog }
-import ./transport { TooLate, Transport }
+import ./transport { Transport }
 import ./waits { WaitId, Waits }
 
 pub const order_given = tasks.Notify.new()
@@ -55,16 +56,6 @@ pub type State {
       }
     }
   }
-
-pub table Refusal | message: Str {
-  no_reel         | "no reel is loaded"
-  already_loaded  | "unload the current reel first"
-  too_heavy       | "these reels can't be moved within that tension"
-  moving          | "stop the tape first"
-  past_end        | "that cue is past the end of the tape"
-  no_transfer     | "this reel has had no transfer since it was loaded"
-  too_late        | "the tape can't slow in time for that mark, so stop or slow it first"
-}
 
 pub fn new() -> SharedState<State> { shared_state.new(State {}) }
 
@@ -125,7 +116,7 @@ pub fn State.mark(edit self, marks: Marks) {
   }
 
   edit deck = @deck else fail Refusal.no_reel
-  deck.mark(marks) catch TooLate(_) { fail Refusal.too_late }
+  deck.mark(marks)
 }
 
 pub fn State.give(edit self, edit tx: Tx, caller: CallerId, order: Order) {
@@ -155,8 +146,11 @@ pub fn State.give(edit self, edit tx: Tx, caller: CallerId, order: Order) {
   }
 
   edit deck = @deck else fail Refusal.no_reel
-  if order is :locate(cue) and cue > deck.reel.length() { fail Refusal.past_end }
-  if order is :transfer(passage) and passage.end() > deck.reel.length() { fail Refusal.past_end }
+  if order is :locate(cue) and cue > deck.reel.length() { fail Refusal.cue_past_end }
+  if order is :transfer(passage) and passage.end() > deck.reel.length() {
+    fail Refusal.cue_past_end
+  }
+
   deck.give(order)
   if order is :transfer(_) { @transfer_owner = caller }
   tx.wake_all(order_given)

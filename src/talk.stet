@@ -5,23 +5,18 @@ import shared_state
 import tasks
 import server/listener
 import ./callers { CallerId, Callers }
-import ./protocol { Request, error_reply }
-import ./reel { Misfit }
+import ./protocol { Request }
+import ./refusal { Refusal, max_line_size }
 import ./report
-import ./state { Refusal, Shared, Wait }
+import ./state { Shared, Wait }
 import ./transport { Transport }
 import ./waits
-
-const max_line_size = 256 << 10
 
 pub const options: listener.Options = listener.Options {
   shutdown_timeout: 4s,
   files_per_connection: 0,
   limits: tasks.Limits { cpu: :per_slice(10s), memory: (1 << 20) + 16 * max_line_size },
 }
-
-// The caller closed its connection, or just its sending side, while its wait was open.
-type CallerLeft {}
 
 pub fn handle_connection(edit connection: listener.Connection) {
   // **Once a wait has seen its caller leave, none of that caller's lines is carried out.**
@@ -30,38 +25,28 @@ pub fn handle_connection(edit connection: listener.Connection) {
   caller = Callers.next()
   loop {
     connection.mark_idle()  // A shutdown doesn't wait for a connection that is between requests.
-    line = connection.read_line(max_line_size) catch :too_long {
-      // No refusal of a mark closes its connection, since its caller may need to stop the tape.
-      if not protocol.is_mark(connection.buffered()) { fail listener.EndReason.too_long }
-      connection.skip_line()
-      connection.send("{too_long_reply()}\n")
-      continue
-    }
-
-    request = protocol.parse(line) catch e {
-      match e {
-        // The caller may be speaking some other protocol, so the connection is closed.
-        :unknown_command => return connection.send("{error_reply("unknown_command", "goodbye")}\n")
-        :bad_argument(why) => connection.send("{error_reply("bad_argument", why)}\n")
-      }
-
-      continue
-    }
-
-    reply = carry_out(edit connection, caller, request) catch e {
-      match e {
-        Refusal(refusal) => error_reply(refusal.name, refusal.message)
-        Misfit(misfit) => error_reply("bad_argument", misfit.message)
-        CallerLeft(_) => {
-          goodbye = error_reply("caller_left", "keep the connection open while you wait")
-          return connection.send("{goodbye}\n")
-        }
-        listener.EndReason(reason) => fail reason
-      }
+    reply = carry_out(
+      edit connection,
+      caller,
+      read_request(edit connection),
+    ) catch Refusal(refusal) {
+      if refusal.closes { return connection.send("{refusal.reply()}\n") }
+      refusal.reply()
     }
 
     connection.send("{reply}\n")
   }
+}
+
+fn read_request(edit connection: listener.Connection) -> Request {
+  line = connection.read_line(max_line_size) catch :too_long {
+    refusal = protocol.too_long(connection.buffered())
+    if refusal.closes { fail listener.EndReason.too_long }  // send_goodbye gives the reply.
+    connection.skip_line()
+    fail refusal
+  }
+
+  protocol.parse(line)
 }
 
 fn carry_out(edit connection: listener.Connection, caller: CallerId, request: Request) -> Text {
@@ -85,8 +70,9 @@ fn carry_out(edit connection: listener.Connection, caller: CallerId, request: Re
 // Replies with the status once the deck is at rest. If it isn't at rest yet, the caller has to stay
 // until the reply.
 fn wait_for_rest(edit connection: listener.Connection, limit: Duration?) -> Text {
-  // **A bare wait never times out.** It only replies once the deck has been at rest.
-  claim if limit is none and succeeds { Wait.answer returned some(_) }
+  // **A bare wait never times out,** and no wait gets `ok` until the deck has been at rest.
+  claim if limit is none { never fails Refusal.timed_out }
+  claim if succeeds { Wait.answer returned some(_) }
 
   began = Clock.monotonic()
   wait = Wait.begin()
@@ -101,9 +87,7 @@ fn wait_for_rest(edit connection: listener.Connection, limit: Duration?) -> Text
 
     if answer is some(status) { return ok_reply(status) }
     if listener.is_draining() { fail listener.EndReason.draining }
-    if left <= 0s {
-      return error_reply("timed_out", "the deck isn't at rest yet")
-    }
+    if left <= 0s { fail Refusal.timed_out }
 
     // A shutdown doesn't end this wait, so it's kept short.
     watch_caller(edit connection, min(left, 500ms), () => wait.answer() is not none)
@@ -117,7 +101,9 @@ fn watch_caller(
   limit: Duration,
   is_answered: concurrent nonblocking fn() -> Bool,
 ) {
-  if connection.wait_for(waits.answered, limit, is_answered) is :peer_closed { fail CallerLeft {} }
+  if connection.wait_for(waits.answered, limit, is_answered) is :peer_closed {
+    fail Refusal.caller_left
+  }
 }
 
 fn ask_deck<T: Json + Owned>(question: pure fn(Transport) -> T) -> Text {
@@ -126,17 +112,13 @@ fn ask_deck<T: Json + Owned>(question: pure fn(Transport) -> T) -> Text {
 
 fn ok_reply<T: Json>(answer: T) -> Text { "ok {json.encode(answer)}" }
 
-fn too_long_reply() -> Text {
-  error_reply("too_long", "a line may have at most {max_line_size} bytes")
-}
-
 // The listener calls this whenever a connection ends, unless handle_connection returned normally.
 pub fn send_goodbye(socket: net.Conn, reason: listener.EndReason) {
-  line = match reason {
-    :full => error_reply("full", "the server has no room for this connection")
-    :too_long => too_long_reply()
+  refusal: Refusal = match reason {
+    :full => :full
+    :too_long => :line_too_long
     :draining | :idle | :stopped(_) | :closed | :aborted => return
   }
 
-  _ = Net.write(socket, "{line}\n")
+  _ = Net.write(socket, "{refusal.reply()}\n")
 }

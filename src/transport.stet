@@ -18,6 +18,7 @@ import ./order { Order }
 import ./output { Gate, Output }
 import ./passage { Passage }
 import ./reel { Marks, Reel }
+import ./refusal { Refusal }
 import ./sensors { Readings }
 import ./tension { Acceleration }
 import ./transfer { Stage, Transfer }
@@ -199,9 +200,6 @@ pub fn Transport.give(edit self, order: Order) {
   @output.follow_order(order)
 }
 
-// The tape is going too fast to keep to a new mark's limit.
-pub data TooLate {}
-
 // Adds marks, which count from this moment. Braking any harder could overstrain the tape, so marks
 // that come too late for the usual braking are refused.
 pub fn Transport.mark(edit self, marks: Marks) {
@@ -224,7 +222,7 @@ pub fn Transport.mark(edit self, marks: Marks) {
 
   reel = @reel.with_marks(marks)
   motion = Motion { heads: @estimate, direction: @direction, speed: @speed, braking: @braking }
-  if not motion.can_slow_for(@reel, marks) { fail TooLate {} }
+  if not motion.can_slow_for(@reel, marks) { fail Refusal.too_late }
 
   proof governor.marks_are_in_time(motion, @position, @reel, marks, reel)
 

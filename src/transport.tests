@@ -275,7 +275,7 @@ fn limit_at(from_mm: Int, to_mm: Int, max_speed_mm_s: Int) -> Marks {
 test "a limit at the heads is too late for tape that's over it at all, until the tape stops" {
   var deck = threaded(short_reel)
   deck.run_for(:play, 1)
-  expect deck.mark(limit_at(0, 1000, 190)) fails TooLate {}
+  expect deck.mark(limit_at(0, 1000, 190)) fails Refusal.too_late
   expect deck.reel == short_reel
   deck.mark(limit_at(0, 1000, 191))
 
@@ -303,7 +303,7 @@ test "the nearest limit that a wind takes is at its braking distance, and is kep
 
 // Adds the marks, unless it's too late.
 fn Transport.takes(edit self, marks: Marks) -> Bool {
-  @mark(marks) catch TooLate(_) { return false }
+  @mark(marks) catch :too_late { return false }
   true
 }
 

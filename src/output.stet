@@ -16,7 +16,7 @@ pub type Gate =
 
 table gate_after(gate: Gate, order: Order) -> Gate {
   _                      | :play                              => :open
-  _                      | :transfer(_)                       => :passage_only
+  _                      | :transfer(_, _)                    => :passage_only
   :open                  | :stop or :wind(_, _) or :locate(_) => :open
   :passage_only or :shut | :stop or :wind(_, _) or :locate(_) => :shut
 }

@@ -31,7 +31,7 @@ pub type Request =
   | passes
   | log
   | give(Order)
-  | transfer_whole_tape
+  | transfer(Passage?)  // Its order needs a caller too, and with no passage, the reel's length.
   | wait(limit: Duration?)
 
 const max_wait_seconds = 1_000_000
@@ -101,11 +101,11 @@ fn parse_locate(argument: [u8]) -> Order? {
 
 fn parse_transfer(argument: [u8]) -> Request? {
   match (try argument.utf8()).words().list() {
-    [] => :transfer_whole_tape
+    [] => :transfer(none)
     [from, to] => {
       from_mm = try Millimetres.of(try from.parse_digits(10))
       to_mm = try Millimetres.of(try to.parse_digits(10))
-      if from_mm < to_mm { :give(:transfer(Passage { from_mm, to_mm })) } else { none }
+      if from_mm < to_mm { :transfer(Passage { from_mm, to_mm }) } else { none }
     }
     else => none
   }

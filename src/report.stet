@@ -2,6 +2,7 @@
 must only panic explicitly
 
 import json { Json }
+import ./callers { CallerId }
 import ./history
 import ./pack
 import ./reel { Reel }
@@ -73,7 +74,7 @@ pub fn status(deck: Transport) -> Status {
       :play => "play"
       :wind(_, _) => "wind"
       :locate(_) => "locate"
-      :transfer(_) => "transfer"
+      :transfer(_, _) => "transfer"
     },
     position_mm: Thousandths.units(deck.estimate.middle()),
     uncertainty_mm: Thousandths.units(deck.estimate.reach()),
@@ -151,7 +152,7 @@ pub data LoggedPart { from_mm: Int, to_mm: Int, kind: Sound, at_s: Thousandths }
 
 pub TransferLog is Json
 
-pub fn log(transfer: Transfer, own: Bool) -> TransferLog {
+pub fn log(transfer: Transfer, caller: CallerId) -> TransferLog {
   // Callers get just the parts that were logged, and `done` only when they cover the passage.
   claim result.from_mm == transfer.passage.from_mm and result.to_mm == transfer.passage.to_mm
   claim (result.state == "done") == (result.parts.last()?.to_mm == result.to_mm)
@@ -177,6 +178,6 @@ pub fn log(transfer: Transfer, own: Bool) -> TransferLog {
       kind: part.sound,
       at_s: Thousandths.units(part.began * (1000 / ticks_per_second)),
     }),
-    own,
+    own: transfer.owner == caller,
   }
 }

@@ -26,7 +26,10 @@ expect names_after([(:play, 9)]) == "playing play"
 expect names_after([(:wind(:forward, max_speed), 9)]) == "winding wind"
 expect names_after([(:locate(9_000_000), 9)]) == "winding locate"
 expect names_after([(:wind(:forward, max_speed), 99), (:play, 9)]) == "winding play"
-expect names_after([(:transfer(Passage { from_mm: 0, to_mm: 900 }), 9)]) == "playing transfer"
+
+expect names_after([(:transfer(Passage { from_mm: 0, to_mm: 900 }, callers.anyone()), 9)])
+  == "playing transfer"
+
 expect names_after([(:play, 2), (:stop, 9)]) == "settling stop"
 
 fn float(number: Thousandths) -> F64 { F64(number.units) / 1000.0 }

@@ -17,11 +17,7 @@ pub const order_given = tasks.Notify.new()
 
 pub shared port Shared = SharedState<State>
 
-pub type State {
-  deck: Transport? = none,
-  waits: Waits = Waits.new(),
-  transfer_owner: CallerId? = none,  // who ordered the latest transfer
-}
+pub type State { deck: Transport? = none, waits: Waits = Waits.new() }
   // No command swaps the reel, or forgets a mark or what its tape has been through, and a reel only
   // comes off once it has stopped and settled.
   claim every method {
@@ -34,10 +30,12 @@ pub type State {
     }
   }
 
-  // **A log never changes hands.** The owner only changes for a transfer that hasn't begun yet.
+  // **A log never changes hands.** Its owner only goes with the reel, or gives way to that of a
+  // transfer that hasn't begun yet.
   claim every method {
-    @transfer_owner == old @transfer_owner
-      or (@deck is some(deck) and deck.order is :transfer(_) and deck.transfer_moves.is_empty())
+    if @deck is some(deck) and @transfer_owner() != (old self).transfer_owner() {
+      deck.order is :transfer(_, _) and deck.transfer_moves.is_empty()
+    }
   }
 
   // **No wait misses a stop.** Whatever brings the deck to rest answers every open wait.
@@ -65,11 +63,13 @@ pub fn State.loaded(self) -> read Transport { @deck else fail Refusal.no_reel }
 
 pub fn State.log(self, caller: CallerId) -> TransferLog {
   // **A log is only `own` for the caller that ordered its transfer.**
-  claim if succeeds { result.own == (@transfer_owner == caller) }
+  claim if succeeds { result.own == (@transfer_owner() == caller) }
 
   latest = @loaded().transfer else fail Refusal.no_transfer
-  report.log(latest, own: @transfer_owner == caller)
+  report.log(latest, caller)
 }
+
+pub spec fn State.transfer_owner(self) -> CallerId? { @deck?.transfer?.owner }
 
 fn State.is_at_rest(self) -> Bool { @deck?.is_at_rest() else true }
 
@@ -119,13 +119,13 @@ pub fn State.mark(edit self, marks: Marks) {
   deck.mark(marks)
 }
 
-pub fn State.give(edit self, edit tx: Tx, caller: CallerId, order: Order) {
+pub fn State.give(edit self, edit tx: Tx, order: Order) {
   // Any order is taken just as it's given, unless it's for a cue or a passage that isn't on the
   // tape.
   claim succeeds
     == (old @deck is some(deck) and match order {
       :locate(cue) => cue <= deck.reel.length_mm * 1000
-      :transfer(passage) => passage.to_mm <= deck.reel.length_mm
+      :transfer(passage, _) => passage.to_mm <= deck.reel.length_mm
       :stop | :play | :wind(_, _) => true
     })
 
@@ -139,29 +139,33 @@ pub fn State.give(edit self, edit tx: Tx, caller: CallerId, order: Order) {
   claim @deck?.reel == (old @deck)?.reel
 
   // **A transfer that's taken is its caller's own.** No other order, and no refusal, changes that.
-  claim if succeeds and order is :transfer(_) {
-    @transfer_owner == caller
+  claim if succeeds and order is :transfer(_, caller) {
+    @transfer_owner() == caller
   } else {
-    @transfer_owner == old @transfer_owner
+    @transfer_owner() == (old self).transfer_owner()
   }
 
   edit deck = @deck else fail Refusal.no_reel
   if order is :locate(cue) and cue > deck.reel.length() { fail Refusal.cue_past_end }
-  if order is :transfer(passage) and passage.end() > deck.reel.length() {
+  if order is :transfer(passage, _) and passage.end() > deck.reel.length() {
     fail Refusal.cue_past_end
   }
 
   deck.give(order)
-  if order is :transfer(_) { @transfer_owner = caller }
   tx.wake_all(order_given)
   @waits.answer_if_at_rest(edit tx, deck)  // A stop may cancel an order that hadn't begun.
 }
 
-pub fn State.transfer_whole_tape(edit self, edit tx: Tx, caller: CallerId) {
-  claim if succeeds { @transfer_owner == caller }
+// With no passage, it transfers the whole tape.
+pub fn State.transfer(edit self, edit tx: Tx, caller: CallerId, passage: Passage?) {
+  claim if succeeds {
+    @transfer_owner() == caller
+  } else {
+    @transfer_owner() == (old self).transfer_owner()
+  }
 
-  to_mm = @loaded().reel.length_mm
-  @give(edit tx, caller, :transfer(Passage { from_mm: 0, to_mm }))
+  whole_tape = Passage { from_mm: 0, to_mm: @loaded().reel.length_mm }
+  @give(edit tx, :transfer(passage else whole_tape, caller))
 }
 
 pub fn State.advance(edit self, edit tx: Tx, ticks: Size) {

@@ -1,8 +1,5 @@
-with callers.Callers = callers.new()
-
 fn order(order: Order) {
-  caller = callers.Callers.next()
-  shared_state.change(Shared, (state, tx) => state.give(edit tx, caller, order))
+  shared_state.change(Shared, (state, tx) => state.give(edit tx, order))
 }
 
 test "a stop that cancels an order before it begins answers the open waits" with Shared = new() {

@@ -54,9 +54,9 @@ fn carry_out(edit connection: listener.Connection, caller: CallerId, request: Re
     :load(reel) => shared_state.change(Shared, (state, _) => state.load(reel))
     :unload => shared_state.change(Shared, (state, _) => state.unload())
     :mark(marks) => shared_state.change(Shared, (state, _) => state.mark(marks))
-    :give(order) => shared_state.change(Shared, (state, tx) => state.give(edit tx, caller, order))
-    :transfer_whole_tape =>
-      shared_state.change(Shared, (state, tx) => state.transfer_whole_tape(edit tx, caller))
+    :give(order) => shared_state.change(Shared, (state, tx) => state.give(edit tx, order))
+    :transfer(passage) =>
+      shared_state.change(Shared, (state, tx) => state.transfer(edit tx, caller, passage))
     :describe => return ask_deck(deck => deck.reel)
     :status => return ask_deck(report.status)
     :passes => return ask_deck(report.passes)

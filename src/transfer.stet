@@ -5,6 +5,7 @@
 // of any tick that may have touched it, and is never changed after that.
 must only panic explicitly
 
+import ./callers { CallerId }
 import ./passage { Passage }
 import ./reel { Millimetres }
 import ./units { Span, Speed, um_per_mm }
@@ -22,6 +23,7 @@ data Flaw { began: Size, to_mm: Millimetres }
 
 pub type Transfer {
   pub readonly passage: Passage,
+  pub readonly owner: CallerId,  // who ordered it
   pub readonly stage: Stage = :cueing,
   pub readonly parts: List<Part> = [],
   ticks: Size = 0,  // since the start of the passage
@@ -44,7 +46,7 @@ pub type Transfer {
   claim (@stage is :done) == (@logged_to_mm() == @passage.to_mm)
   claim if @stage is :cueing { @parts.is_empty() }
 
-pub fn Transfer.new(passage: Passage) -> Transfer { Transfer { passage } }
+pub fn Transfer.new(passage: Passage, owner: CallerId) -> Transfer { Transfer { passage, owner } }
 
 pub fn Transfer.logged_to_mm(self) -> Millimetres { @parts.last()?.to_mm else @passage.from_mm }
 
@@ -99,7 +101,7 @@ fn Transfer.record(edit self, sound: Sound, heads: Span, speed: Speed) {
 
   // This is still the run-up, even if a wider estimate had put an earlier tick in the passage.
   if heads.high <= @passage.start() {
-    self = Transfer { passage: @passage, stage: :playing }
+    self = Transfer { passage: @passage, owner: @owner, stage: :playing }
     return
   }
 

@@ -3,7 +3,7 @@ type Tick = (Sound, Int, Int)
 
 // Starts to play the passage from 10 to 20 mm.
 fn playing_from(low: Int, high: Int) -> Transfer {
-  var transfer = Transfer.new(Passage { from_mm: 10, to_mm: 20 })
+  var transfer = Transfer.new(Passage { from_mm: 10, to_mm: 20 }, callers.anyone())
   transfer.begin_play(Span { low, high })
   transfer
 }

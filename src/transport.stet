@@ -88,8 +88,10 @@ pub type Transport {
 
   // A transfer only runs under its own order, and plays with no wind in between.
   claim match @order {
-    :transfer(passage) =>
-      @transfer is some(latest) and latest.passage == passage and @later_orders.is_empty()
+    :transfer(passage, owner) => @transfer is some(latest)
+      and latest.passage == passage
+      and latest.owner == owner
+      and @later_orders.is_empty()
     else => not @is_transferring()
   }
 
@@ -171,27 +173,29 @@ pub fn Transport.give(edit self, order: Order) {
     later_orders: @later_orders,
   })
 
-  claim @later_orders == if order is :transfer(_) { [] } else { old @later_orders + [order] }
+  claim @later_orders == if order is :transfer(_, _) { [] } else { old @later_orders + [order] }
   claim @output.is_audible == (old @output.is_audible and @output.gate is :open)
 
   // A transfer starts a new log. Any other order keeps the log, and interrupts it if it isn't done.
-  claim if order is :transfer(passage) {
+  claim if order is :transfer(passage, owner) {
     @transfer is some(latest)
       and latest.passage == passage
+      and latest.owner == owner
       and latest.stage is :cueing
       and @transfer_moves.is_empty()
   } else {
     @transfer?.parts == (old @transfer)?.parts
       and @transfer?.passage == (old @transfer)?.passage
+      and @transfer?.owner == (old @transfer)?.owner
       and @stage()
         == if (old self).is_transferring() { Stage.interrupted } else { (old self).stage() }
       and @transfer_moves == old @transfer_moves
   }
 
   @order = order
-  @later_orders = proof_only(if order is :transfer(_) { [] } else { @later_orders + [order] })
-  if order is :transfer(passage) {
-    @transfer = Transfer.new(passage)
+  @later_orders = proof_only(if order is :transfer(_, _) { [] } else { @later_orders + [order] })
+  if order is :transfer(passage, owner) {
+    @transfer = Transfer.new(passage, owner)
     @transfer_moves = proof_only([])
   } else if edit @transfer is some(latest) {
     latest.interrupt()
@@ -255,9 +259,10 @@ pub fn Transport.tick(edit self) {
   claim @position == old @position + @direction.signed(@speed) and @reel == old @reel
   claim @moves == old @moves + [(old self).move_to(@position, @estimate, @output)]
   claim @transfer_moves
-    == old @transfer_moves + if old @order is :transfer(_) { @moves.last_items(1) } else { [] }
+    == old @transfer_moves + if old @order is :transfer(_, _) { @moves.last_items(1) } else { [] }
 
-  // A log that's done or interrupted grows no further.
+  // A log keeps its owner, and one that's done or interrupted grows no further.
+  claim @transfer?.owner == (old @transfer)?.owner
   claim if not (old self).is_transferring() { identical(@transfer, old @transfer) }
 
   // **No fragile stretch or splice is crossed above its limit, in either direction.**
@@ -281,7 +286,7 @@ pub fn Transport.tick(edit self) {
     :play => @mode is :playing
     :wind(direction, speed) => @mode is :winding and @direction == direction and @speed <= speed
     :locate(_) => @mode is :winding
-    :transfer(_) => (old self).stage()
+    :transfer(_, _) => (old self).stage()
       == if @mode is :playing { Stage.playing } else { Stage.cueing }
   }
 
@@ -324,7 +329,7 @@ pub fn Transport.tick(edit self) {
 
 // Whether the order calls for sound, in a tick of play from here to `to`.
 spec fn Transport.should_sound(self, to: Int) -> Bool {
-  if @order is :transfer(passage) {
+  if @order is :transfer(passage, _) {
     @stage() == Stage.playing and passage.from_mm * 1000 < to and @position < passage.to_mm * 1000
   } else {
     @transfer is none or @later_orders.has(:play)

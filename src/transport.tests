@@ -1,3 +1,4 @@
+import ./callers
 import ./reel { Fragile, HubDiameter, Inertia, PlaySpeed, Restricted, Tension, Thickness, Width }
 import ./transfer { Sound }
 import ./units { max_speed, ticks_per_second }
@@ -193,7 +194,9 @@ test "a wind is never heard, even at play speed" {
 
 // ## Transfers
 
-fn transfer_of(from_mm: Int, to_mm: Int) -> Order { :transfer(Passage { from_mm, to_mm }) }
+fn transfer_of(from_mm: Int, to_mm: Int) -> Order {
+  :transfer(Passage { from_mm, to_mm }, callers.anyone())
+}
 
 // How far the tape goes after a `stop` at play speed.
 fn Transport.braking_distance(self) -> Int {
@@ -461,7 +464,7 @@ data Played { from: Int, to: Int, sound: Sound, doubt: Int, reported: Span }
 // Runs a transfer to its end, and returns each tick from the start of the run-up.
 fn Transport.transfer_and_watch(edit self, passage: Passage) -> List<Played> {
   var played = List<Played>(), doubt = 0, has_stopped = @mode is :stopped
-  @finish(:transfer(passage), now => {
+  @finish(:transfer(passage, callers.anyone()), now => {
     if now.mode is :stopped { has_stopped = true }
     if has_stopped and now.mode is :playing and now.speed > 0 {
       heard = if now.speed == now.reel.play_speed() { Sound.clean } else { Sound.off_pitch }

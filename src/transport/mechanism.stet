@@ -144,5 +144,5 @@ fn record_move(
   move: ProofOnly<Move>,
 ) {
   moves = proof_only(moves + [move])
-  if order is :transfer(_) { transfer_moves = proof_only(transfer_moves + [move]) }
+  if order is :transfer(_, _) { transfer_moves = proof_only(transfer_moves + [move]) }
 }

@@ -16,7 +16,7 @@ fn Transport.demand(self) -> Demand {
     :play => @demand_to_play()
     :wind(direction, speed) => Demand { mode: :winding, direction, speed }
     :locate(cue) => @demand_to_reach(cue, cue_tolerance)
-    :transfer(passage) => match @stage() {
+    :transfer(passage, _) => match @stage() {
       some(:cueing) => @demand_to_run_up(passage)
       some(:playing) => @demand_to_play()
       else => @demand_to_stop()

@@ -10,6 +10,14 @@ import ./units { Direction, Position, Span, Speed, max_speed, um_per_mm }
 // How much the speed falls in each tick of braking.
 pub type Braking = Int where 1 <= it <= tension.max_acceleration
 
+// Where the heads may be, which way the tape is to go, and how hard it can brake.
+pub data Course { heads: Span, direction: Direction, braking: Braking }
+
+// The same course, with the heads known to be at `position`.
+pub spec fn Course.at(self, position: Position) -> Course {
+  Course { ..self, heads: Span.at(position) }
+}
+
 // Tape that the heads may only touch at `limit` or slower.
 pub data Zone { span: Span, limit: Speed }
 
@@ -22,19 +30,21 @@ pub fn approach_speed(limit: Speed, gap: Position, braking: Braking) -> Speed {
   min(max(root - braking, limit), max_speed)
 }
 
-// The highest speed that this zone allows, if the heads may be anywhere in `heads`.
-pub fn Zone.top_speed(self, heads: Span, direction: Direction, braking: Braking) -> Speed {
-  if @is_behind(heads, direction) { return max_speed }
-  approach_speed(@limit, @gap(heads, direction), braking)
+// The highest speed that this zone allows.
+pub fn Zone.top_speed(self, course: Course) -> Speed {
+  if @is_behind(course) { return max_speed }
+  approach_speed(@limit, @gap(course), course.braking)
 }
 
-fn Zone.is_behind(self, heads: Span, direction: Direction) -> Bool {
-  if direction is :forward { @span.high < heads.low } else { @span.low > heads.high }
+fn Zone.is_behind(self, course: Course) -> Bool {
+  heads = course.heads
+  if course.direction is :forward { @span.high < heads.low } else { @span.low > heads.high }
 }
 
 // The least tape that may be left before the zone. It's 0 if the heads may be in it already.
-fn Zone.gap(self, heads: Span, direction: Direction) -> Position {
-  max(if direction is :forward { @span.low - heads.high } else { heads.low - @span.high }, 0)
+fn Zone.gap(self, course: Course) -> Position {
+  heads = course.heads
+  max(if course.direction is :forward { @span.low - heads.high } else { heads.low - @span.high }, 0)
 }
 
 fn end_zone(reel: Reel, direction: Direction) -> Zone {
@@ -55,36 +65,24 @@ fn splice_zone(reel: Reel, splice: Millimetres) -> Zone {
 }
 
 // The highest speed that every zone of the reel allows.
-pub fn top_speed(reel: Reel, heads: Span, direction: Direction, braking: Braking) -> Speed {
-  claim allows(reel, heads, direction, braking, result)
-  claim result == max_speed or not allows(reel, heads, direction, braking, result + 1)
+pub fn top_speed(reel: Reel, course: Course) -> Speed {
+  claim allows(reel, course, result)
+  claim result == max_speed or not allows(reel, course, result + 1)
 
-  var speed = end_zone(reel, direction).top_speed(heads, direction, braking)
-  for stretch in reel.fragile {
-    speed = min(speed, fragile_zone(stretch).top_speed(heads, direction, braking))
-  }
+  var speed = end_zone(reel, course.direction).top_speed(course)
+  for stretch in reel.fragile { speed = min(speed, fragile_zone(stretch).top_speed(course)) }
 
   for splice in reel.splices_mm {
-    speed = min(speed, splice_zone(reel, splice).top_speed(heads, direction, braking))
+    speed = min(speed, splice_zone(reel, splice).top_speed(course))
   }
 
   speed
 }
 
-pub spec fn allows(
-  reel: Reel,
-  heads: Span,
-  direction: Direction,
-  braking: Braking,
-  speed: Int,
-) -> Bool {
-  speed <= end_zone(reel, direction).top_speed(heads, direction, braking)
-    and (every stretch in reel.fragile {
-      speed <= fragile_zone(stretch).top_speed(heads, direction, braking)
-    })
-    and every splice in reel.splices_mm {
-      speed <= splice_zone(reel, splice).top_speed(heads, direction, braking)
-    }
+pub spec fn allows(reel: Reel, course: Course, speed: Int) -> Bool {
+  speed <= end_zone(reel, course.direction).top_speed(course)
+    and (every stretch in reel.fragile { speed <= fragile_zone(stretch).top_speed(course) })
+    and every splice in reel.splices_mm { speed <= splice_zone(reel, splice).top_speed(course) }
 }
 
 // Whether one tick's move, between two true positions, keeps to the limits in the description. It
@@ -119,35 +117,32 @@ pub spec fn is_within_limits(reel: Reel, position: Int, speed: Int) -> Bool {
 
 // ## Marks that arrive while the tape runs
 
-// How the tape is moving, as far as the deck knows.
-pub data Motion { heads: Span, direction: Direction, speed: Speed, braking: Braking }
-
-// Whether tape that's keeping to the limits of `reel` can keep to those of `marks` too.
-pub fn Motion.can_slow_for(self, reel: Reel, marks: Marks) -> Bool {
-  marks.fragile.all(stretch => @can_obey(reel, fragile_zone(stretch)))
-    and marks.splices_mm.all(splice => @can_obey(reel, splice_zone(reel, splice)))
+// Whether tape that's at `speed`, and keeping to the limits of `reel`, can keep to those of `marks`
+// too.
+pub fn can_slow_for(reel: Reel, course: Course, speed: Speed, marks: Marks) -> Bool {
+  marks.fragile.all(stretch => fragile_zone(stretch).can_be_obeyed(reel, course, speed))
+    and marks.splices_mm.all(splice => splice_zone(reel, splice).can_be_obeyed(reel, course, speed))
 }
 
 // Tape that's braking for an older zone has no room to spare, so the estimate alone can't show that
 // it's in time for a repeat of that zone.
-fn Motion.can_obey(self, reel: Reel, zone: Zone) -> Bool {
-  @has_room_to_brake(zone)
-    or reel.fragile.any(stretch => @is_shielded(zone, older: fragile_zone(stretch)))
-    or reel.splices_mm.any(splice => @is_shielded(zone, older: splice_zone(reel, splice)))
+fn Zone.can_be_obeyed(self, reel: Reel, course: Course, speed: Speed) -> Bool {
+  @has_room_to_brake(course, speed)
+    or reel.fragile.any(stretch => @is_shielded(course, older: fragile_zone(stretch)))
+    or reel.splices_mm.any(splice => @is_shielded(course, older: splice_zone(reel, splice)))
 }
 
 // If the heads may be in the zone, there's no room at all, so the tape has to be slow enough now.
-fn Motion.has_room_to_brake(self, zone: Zone) -> Bool {
-  zone.is_behind(@heads, @direction)
-    or @speed * @speed - zone.limit * zone.limit <= 2 * @braking * zone.gap(@heads, @direction)
+fn Zone.has_room_to_brake(self, course: Course, speed: Speed) -> Bool {
+  @is_behind(course) or speed * speed - @limit * @limit <= 2 * course.braking * @gap(course)
 }
 
-// Whether `older` is as strict as `zone`, begins no later, and can't have gone by unless `zone`
-// has.
-fn Motion.is_shielded(self, zone: Zone, older: Zone) -> Bool {
-  older.limit <= zone.limit and match @direction {
-    :forward =>
-      older.span.low <= zone.span.low and older.span.high >= min(zone.span.high, @heads.high)
-    :back => older.span.high >= zone.span.high and older.span.low <= max(zone.span.low, @heads.low)
+// Whether `older` is as strict as this zone, begins no later, and can't have gone by unless this
+// one has.
+fn Zone.is_shielded(self, course: Course, older: Zone) -> Bool {
+  heads = course.heads
+  older.limit <= @limit and match course.direction {
+    :forward => older.span.low <= @span.low and older.span.high >= min(@span.high, heads.high)
+    :back => older.span.high >= @span.high and older.span.low <= max(@span.low, heads.low)
   }
 }

@@ -19,22 +19,26 @@ test "the approach speed leaves room to brake, and wastes little of it" (
   expect speed == max_speed or distance_above(limit, speed + 1, braking) + 2 * (speed + 1) >= gap
 }
 
+fn course_from(position: Position, direction: Direction) -> Course {
+  Course { heads: Span.at(position), direction, braking: 50 }
+}
+
 test "an end of the tape only holds back tape that's heading for it" {
   reel = Reel { length_mm: 100_000 }
-  expect top_speed(reel, Span.at(0), :back, 50) == 0
-  expect top_speed(reel, Span.at(0), :forward, 50) == max_speed
-  expect top_speed(reel, Span.at(reel.length()), :forward, 50) == 0
-  expect top_speed(reel, Span.at(reel.length()), :back, 50) == max_speed
+  expect top_speed(reel, course_from(0, :back)) == 0
+  expect top_speed(reel, course_from(0, :forward)) == max_speed
+  expect top_speed(reel, course_from(reel.length(), :forward)) == 0
+  expect top_speed(reel, course_from(reel.length(), :back)) == max_speed
 }
 
 // ## Marks that arrive while the tape runs
 
 const plain = Reel { length_mm: 100_000 }
 
-// At 2000 mm/s and 1 m/s², somewhere within a millimetre of 50,000 mm.
-fn running(direction: Direction) -> Motion {
+// The tape is going at 2000 mm/s and brakes at 1 m/s², somewhere within a millimetre of 50,000 mm.
+fn is_taken(direction: Direction, reel: Reel, marks: Marks) -> Bool {
   heads = Span { low: 49_999_000, high: 50_001_000 }
-  Motion { heads, direction, speed: units.speed_of(2000), braking: 64 }
+  can_slow_for(reel, Course { heads, direction, braking: 64 }, units.speed_of(2000), marks)
 }
 
 // A stretch between two distances ahead of 50,000 mm.
@@ -55,14 +59,14 @@ test "a new limit is in time if it's surely behind, high enough, or far enough t
   )
 
   marks = Marks { fragile: [ahead(direction, near_mm, far_mm, limit)] }
-  expect running(direction).can_slow_for(plain, marks) == is_in_time
+  expect is_taken(direction, plain, marks) == is_in_time
 }
 
 test "a new splice needs room to brake before its margin" {
   reel = Reel { ..plain, splice_speed_mm_s: 1000 }
-  expect running(:forward).can_slow_for(reel, Marks { splices_mm: [51_551, 49_948] })
-  expect not running(:forward).can_slow_for(reel, Marks { splices_mm: [90_000, 51_550] })
-  expect not running(:back).can_slow_for(reel, Marks { splices_mm: [50_051] })
+  expect is_taken(:forward, reel, Marks { splices_mm: [51_551, 49_948] })
+  expect not is_taken(:forward, reel, Marks { splices_mm: [90_000, 51_550] })
+  expect not is_taken(:back, reel, Marks { splices_mm: [50_051] })
 }
 
 test "a new limit is in time if the tape is already braking for one that's as near and as low" {
@@ -77,5 +81,5 @@ test "a new limit is in time if the tape is already braking for one that's as ne
   // The last of these may have gone by, so it's no help.
   older = [ahead(direction, 1500, 1600, 1000), ahead(direction, -9, 0, 1)]
   marks = Marks { fragile: [ahead(direction, near_mm, far_mm, limit)] }
-  expect running(direction).can_slow_for(Reel { ..plain, fragile: older }, marks) == is_in_time
+  expect is_taken(direction, Reel { ..plain, fragile: older }, marks) == is_in_time
 }

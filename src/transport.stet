@@ -12,7 +12,7 @@ must only panic explicitly
 part transport/planning, transport/mechanism, proofs/transport
 
 import ./estimate { Truth }
-import ./governor { Braking, Motion }
+import ./governor { Braking, Course }
 import ./history { Move }
 import ./order { Order }
 import ./output { Gate, Output }
@@ -137,7 +137,7 @@ pub type Transport {
   claim @wear.passes.size == @reel.length().ceil_div(wear.stretch_length)
 
   // It's never too late to brake, and braking is safe anywhere on the tape.
-  claim governor.allows(@reel, Span.at(@position), @direction, @braking, @speed - @braking)
+  claim governor.allows(@reel, @course(@direction).at(@position), @speed - @braking)
   claim @braking <= tension.safe_acceleration(@reel, @reel.whole_tape())
 
 // Threads a reel at its start. Returns none if it couldn't be braked within its tension limit.
@@ -225,10 +225,10 @@ pub fn Transport.mark(edit self, marks: Marks) {
   claim if (old @reel).has_room_for(marks) and (old self).is_in_time_for(marks) { succeeds }
 
   reel = @reel.with_marks(marks)
-  motion = Motion { heads: @estimate, direction: @direction, speed: @speed, braking: @braking }
-  if not motion.can_slow_for(@reel, marks) { fail Refusal.too_late }
+  course = @course(@direction)
+  if not governor.can_slow_for(@reel, course, @speed, marks) { fail Refusal.too_late }
 
-  proof governor.marks_are_in_time(motion, @position, @reel, marks, reel)
+  proof governor.marks_are_in_time(@reel, course, @position, @speed, marks, reel)
 
   @output.follow_marks(marks, @estimate, @speed)
   @reel = reel
@@ -334,6 +334,10 @@ spec fn Transport.should_sound(self, to: Int) -> Bool {
   } else {
     @transfer is none or @later_orders.has(:play)
   }
+}
+
+fn Transport.course(self, direction: Direction) -> Course {
+  Course { heads: @estimate, direction, braking: @braking }
 }
 
 fn Transport.stage(self) -> Stage? { @transfer?.stage }

@@ -2,159 +2,151 @@
 part of governor
 
 // What's allowed anywhere in the estimate is allowed at the true position.
-pub proof fn estimate_is_cautious(
-  reel: Reel,
-  heads: Span,
-  position: Position,
-  direction: Direction,
-  braking: Braking,
-  speed: Speed,
-) {
-  require heads.has(position), allows(reel, heads, direction, braking, speed)
+pub proof fn estimate_is_cautious(reel: Reel, course: Course, position: Position, speed: Speed) {
+  require course.heads.has(position), allows(reel, course, speed)
 
-  claim allows(reel, Span.at(position), direction, braking, speed)
+  claim allows(reel, course.at(position), speed)
 
-  zone_is_cautious(end_zone(reel, direction), heads, position, direction, braking)
+  zone_is_cautious(end_zone(reel, course.direction), course, position)
   prove every stretch in reel.fragile {
-    speed <= fragile_zone(stretch).top_speed(Span.at(position), direction, braking)
+    speed <= fragile_zone(stretch).top_speed(course.at(position))
   } by {
-    zone_is_cautious(fragile_zone(stretch), heads, position, direction, braking)
+    zone_is_cautious(fragile_zone(stretch), course, position)
   }
 
   prove every splice in reel.splices_mm {
-    speed <= splice_zone(reel, splice).top_speed(Span.at(position), direction, braking)
+    speed <= splice_zone(reel, splice).top_speed(course.at(position))
   } by {
-    zone_is_cautious(splice_zone(reel, splice), heads, position, direction, braking)
+    zone_is_cautious(splice_zone(reel, splice), course, position)
   }
 }
 
 // A tick at an allowed speed stays on the tape and keeps to its limits, and after it, braking is
 // always enough.
-pub proof fn braking_is_enough(
-  reel: Reel,
-  from: Position,
-  direction: Direction,
-  braking: Braking,
-  speed: Speed,
-) {
-  require from <= reel.length(), allows(reel, Span.at(from), direction, braking, speed)
+pub proof fn braking_is_enough(reel: Reel, course: Course, from: Position, speed: Speed) {
+  require from <= reel.length(), allows(reel, course.at(from), speed)
 
-  spec to = from + direction.signed(speed)
-  claim 0 <= to <= reel.length() and allows(reel, Span.at(to), direction, braking, speed - braking)
+  spec to = from + course.direction.signed(speed)
+  claim 0 <= to <= reel.length() and allows(reel, course.at(to), speed - course.braking)
   claim keeps_limits(reel, from, to)
 
-  zone_can_be_braked_for(end_zone(reel, direction), from, to, direction, braking, speed)
+  zone_can_be_braked_for(end_zone(reel, course.direction), course, from, to, speed)
   prove every stretch in reel.fragile {
     is_obeyed(fragile_zone(stretch), from, to)
-      and speed - braking <= fragile_zone(stretch).top_speed(Span.at(to), direction, braking)
+      and speed - course.braking <= fragile_zone(stretch).top_speed(course.at(to))
   } by {
-    zone_is_obeyed(fragile_zone(stretch), from, direction, braking, speed)
-    zone_can_be_braked_for(fragile_zone(stretch), from, to, direction, braking, speed)
+    zone_is_obeyed(fragile_zone(stretch), course, from, speed)
+    zone_can_be_braked_for(fragile_zone(stretch), course, from, to, speed)
   }
 
   prove every splice in reel.splices_mm {
     is_obeyed(splice_zone(reel, splice), from, to)
-      and speed - braking <= splice_zone(reel, splice).top_speed(Span.at(to), direction, braking)
+      and speed - course.braking <= splice_zone(reel, splice).top_speed(course.at(to))
   } by {
-    zone_is_obeyed(splice_zone(reel, splice), from, direction, braking, speed)
-    zone_can_be_braked_for(splice_zone(reel, splice), from, to, direction, braking, speed)
+    zone_is_obeyed(splice_zone(reel, splice), course, from, speed)
+    zone_can_be_braked_for(splice_zone(reel, splice), course, from, to, speed)
   }
 }
 
 // Only an end of the tape can hold the tape still, and only from within a micrometre.
-pub proof fn only_an_end_stops(reel: Reel, heads: Span, direction: Direction, braking: Braking) {
-  claim if not allows(reel, heads, direction, braking, 1) {
-    if direction is :forward { heads.high >= reel.length() - 1 } else { heads.low <= 1 }
+pub proof fn only_an_end_stops(reel: Reel, course: Course) {
+  claim if not allows(reel, course, 1) {
+    if course.direction is :forward {
+      course.heads.high >= reel.length() - 1
+    } else {
+      course.heads.low <= 1
+    }
   }
 }
 
 // If the deck judges that it can slow for new marks, then the tape is within their limits, and it's
 // not too late to brake for them.
 pub proof fn marks_are_in_time(
-  motion: Motion,
-  position: Position,
   reel: Reel,
+  course: Course,
+  position: Position,
+  speed: Speed,
   marks: Marks,
   marked: Reel,
 ) {
-  spec braked = motion.speed - motion.braking
-
-  require motion.heads.has(position), motion.can_slow_for(reel, marks)
+  require course.heads.has(position), can_slow_for(reel, course, speed, marks)
   require marked.is_marked_copy(reel, marks)
-  require allows(reel, Span.at(position), motion.direction, motion.braking, braked)
-  require is_within_limits(reel, position, motion.speed)
+  require allows(reel, course.at(position), speed - course.braking)
+  require is_within_limits(reel, position, speed)
 
-  claim allows(marked, Span.at(position), motion.direction, motion.braking, braked)
-  claim is_within_limits(marked, position, motion.speed)
+  claim allows(marked, course.at(position), speed - course.braking)
+  claim is_within_limits(marked, position, speed)
 
-  prove every stretch in marks.fragile { is_in_hand(fragile_zone(stretch), motion, position) } by {
-    zone_is_in_time(fragile_zone(stretch), motion, position, reel)
+  prove every stretch in marks.fragile {
+    is_in_hand(fragile_zone(stretch), course, position, speed)
+  } by {
+    zone_is_in_time(fragile_zone(stretch), reel, course, position, speed)
   }
 
   // The prover can find this one's reason by itself, but it's the same as for a stretch.
   prove every splice in marks.splices_mm {
-    is_in_hand(splice_zone(reel, splice), motion, position)
+    is_in_hand(splice_zone(reel, splice), course, position, speed)
   } by {
-    zone_is_in_time(splice_zone(reel, splice), motion, position, reel)
+    zone_is_in_time(splice_zone(reel, splice), reel, course, position, speed)
   }
 }
 
 // The tape isn't over this zone's limit, and braking will keep it so.
-spec fn is_in_hand(zone: Zone, motion: Motion, position: Position) -> Bool {
-  (not zone.span.has(position) or motion.speed <= zone.limit)
-    and motion.speed - motion.braking
-      <= zone.top_speed(Span.at(position), motion.direction, motion.braking)
+spec fn is_in_hand(zone: Zone, course: Course, position: Position, speed: Speed) -> Bool {
+  (not zone.span.has(position) or speed <= zone.limit)
+    and speed - course.braking <= zone.top_speed(course.at(position))
 }
 
-proof fn zone_is_in_time(zone: Zone, motion: Motion, position: Position, reel: Reel) {
-  require motion.heads.has(position), motion.can_obey(reel, zone)
-  require allows(
-    reel,
-    Span.at(position),
-    motion.direction,
-    motion.braking,
-    motion.speed - motion.braking,
-  )
-  require is_within_limits(reel, position, motion.speed)
+proof fn zone_is_in_time(zone: Zone, reel: Reel, course: Course, position: Position, speed: Speed) {
+  require course.heads.has(position), zone.can_be_obeyed(reel, course, speed)
+  require allows(reel, course.at(position), speed - course.braking)
+  require is_within_limits(reel, position, speed)
 
-  claim is_in_hand(zone, motion, position)
+  claim is_in_hand(zone, course, position, speed)
 
-  if motion.has_room_to_brake(zone) { room_is_enough(zone, motion, position) }
+  if zone.has_room_to_brake(course, speed) { room_is_enough(zone, course, position, speed) }
   prove every stretch in reel.fragile {
-    if motion.is_shielded(zone, fragile_zone(stretch)) { is_in_hand(zone, motion, position) }
+    if zone.is_shielded(course, fragile_zone(stretch)) { is_in_hand(zone, course, position, speed) }
   } by {
-    shield_is_enough(zone, fragile_zone(stretch), motion, position)
+    shield_is_enough(zone, fragile_zone(stretch), course, position, speed)
   }
 
   prove every splice in reel.splices_mm {
-    if motion.is_shielded(zone, splice_zone(reel, splice)) { is_in_hand(zone, motion, position) }
+    if zone.is_shielded(course, splice_zone(reel, splice)) {
+      is_in_hand(zone, course, position, speed)
+    }
   } by {
-    shield_is_enough(zone, splice_zone(reel, splice), motion, position)
+    shield_is_enough(zone, splice_zone(reel, splice), course, position, speed)
   }
 }
 
-proof fn room_is_enough(zone: Zone, motion: Motion, position: Position) {
-  require motion.heads.has(position), motion.has_room_to_brake(zone)
+proof fn room_is_enough(zone: Zone, course: Course, position: Position, speed: Speed) {
+  require course.heads.has(position), zone.has_room_to_brake(course, speed)
 
-  claim is_in_hand(zone, motion, position)
+  claim is_in_hand(zone, course, position, speed)
 
-  zone_is_cautious(zone, motion.heads, position, motion.direction, motion.braking)
-  if motion.speed >= motion.braking {
-    gap = zone.gap(motion.heads, motion.direction)
-    approach_is_exact(zone.limit, gap, motion.braking, motion.speed - motion.braking)
+  zone_is_cautious(zone, course, position)
+  if speed >= course.braking {
+    approach_is_exact(zone.limit, zone.gap(course), course.braking, speed - course.braking)
   }
 }
 
-proof fn shield_is_enough(zone: Zone, older: Zone, motion: Motion, position: Position) {
-  require motion.heads.has(position), is_in_hand(older, motion, position)
+proof fn shield_is_enough(
+  zone: Zone,
+  older: Zone,
+  course: Course,
+  position: Position,
+  speed: Speed,
+) {
+  require course.heads.has(position), is_in_hand(older, course, position, speed)
 
-  claim if motion.is_shielded(zone, older) { is_in_hand(zone, motion, position) }
+  claim if zone.is_shielded(course, older) { is_in_hand(zone, course, position, speed) }
 
-  if motion.is_shielded(zone, older) {
-    near = older.gap(Span.at(position), motion.direction)
-    far = zone.gap(Span.at(position), motion.direction)
-    more_room_is_no_slower(older.limit, near, far, motion.braking)
-    higher_limit_is_no_slower(older.limit, zone.limit, far, motion.braking)
+  if zone.is_shielded(course, older) {
+    near = older.gap(course.at(position))
+    far = zone.gap(course.at(position))
+    more_room_is_no_slower(older.limit, near, far, course.braking)
+    higher_limit_is_no_slower(older.limit, zone.limit, far, course.braking)
   }
 }
 
@@ -167,40 +159,27 @@ proof fn higher_limit_is_no_slower(lower: Speed, higher: Speed, gap: Position, b
   approach_is_exact(lower, gap, braking, approach_speed(lower, gap, braking))
 }
 
-proof fn zone_is_cautious(
-  zone: Zone,
-  heads: Span,
-  position: Position,
-  direction: Direction,
-  braking: Braking,
-) {
-  require heads.has(position)
+proof fn zone_is_cautious(zone: Zone, course: Course, position: Position) {
+  require course.heads.has(position)
 
-  claim zone.top_speed(heads, direction, braking)
-    <= zone.top_speed(Span.at(position), direction, braking)
+  claim zone.top_speed(course) <= zone.top_speed(course.at(position))
 
   more_room_is_no_slower(
     zone.limit,
-    zone.gap(heads, direction),
-    zone.gap(Span.at(position), direction),
-    braking,
+    zone.gap(course),
+    zone.gap(course.at(position)),
+    course.braking,
   )
 }
 
-proof fn zone_is_obeyed(
-  zone: Zone,
-  from: Position,
-  direction: Direction,
-  braking: Braking,
-  speed: Speed,
-) {
-  require speed <= zone.top_speed(Span.at(from), direction, braking)
+proof fn zone_is_obeyed(zone: Zone, course: Course, from: Position, speed: Speed) {
+  require speed <= zone.top_speed(course.at(from))
 
-  claim is_obeyed(zone, from, from + direction.signed(speed))
+  claim is_obeyed(zone, from, from + course.direction.signed(speed))
 
   // Without this step, the search is slow.
-  if speed > zone.limit and not zone.is_behind(Span.at(from), direction) {
-    approach_can_go_on(zone.limit, zone.gap(Span.at(from), direction), braking, speed)
+  if speed > zone.limit and not zone.is_behind(course.at(from)) {
+    approach_can_go_on(zone.limit, zone.gap(course.at(from)), course.braking, speed)
   }
 }
 
@@ -212,20 +191,18 @@ spec fn is_obeyed(zone: Zone, from: Int, to: Int) -> Bool {
 
 proof fn zone_can_be_braked_for(
   zone: Zone,
+  course: Course,
   from: Position,
   to: Position,
-  direction: Direction,
-  braking: Braking,
   speed: Speed,
 ) {
-  require speed <= zone.top_speed(Span.at(from), direction, braking)
-  require to == from + direction.signed(speed)
+  require speed <= zone.top_speed(course.at(from))
+  require to == from + course.direction.signed(speed)
 
-  claim speed - braking <= zone.top_speed(Span.at(to), direction, braking)
+  claim speed - course.braking <= zone.top_speed(course.at(to))
 
-  gap = zone.gap(Span.at(from), direction)
-  if speed > zone.limit and not zone.is_behind(Span.at(from), direction) {
-    approach_can_go_on(zone.limit, gap, braking, speed)
+  if speed > zone.limit and not zone.is_behind(course.at(from)) {
+    approach_can_go_on(zone.limit, zone.gap(course.at(from)), course.braking, speed)
   }
 }
 

@@ -55,7 +55,7 @@ fn Transport.next_speed(self) -> Speed {
     min(target, @speed + tension.safe_acceleration(@reel, @estimate))
   }
 
-  proof governor.estimate_is_cautious(@reel, @estimate, @position, @direction, @braking, target)
+  proof governor.estimate_is_cautious(@reel, @course(@direction), @position, target)
   proof tension.safe_acceleration_is_safe(
     @reel,
     if target < @speed { @reel.whole_tape() } else { @estimate },
@@ -67,7 +67,7 @@ fn Transport.next_speed(self) -> Speed {
 }
 
 spec fn Transport.may_run_at(self, speed: Speed) -> Bool {
-  governor.allows(@reel, Span.at(@position), @direction, @braking, speed)
+  governor.allows(@reel, @course(@direction).at(@position), speed)
     and (speed - @speed).abs() <= tension.max_acceleration
     and tension.at(@reel, @position, signed_change(@direction, @speed, speed))
       <= @reel.max_tension_mn
@@ -87,7 +87,7 @@ fn Transport.roll(edit self, speed: Speed) {
   proved require @may_run_at(speed)
 
   spec start = self
-  proof governor.braking_is_enough(@reel, @position, @direction, @braking, speed)
+  proof governor.braking_is_enough(@reel, @course(@direction), @position, speed)
   @tension_mn = tension.at(@reel, @position, signed_change(@direction, @speed, speed))
   @wear.record(@position, @direction, speed)
   @speed = speed
@@ -119,7 +119,7 @@ fn Transport.move_transfer_on(edit self) {
     and move.to == @position
     and move.estimate == @estimate
 
-  proof governor.only_an_end_stops(@reel, @estimate, @demand().direction, @braking)
+  proof governor.only_an_end_stops(@reel, @course(@demand().direction))
 
   edit latest = @transfer else return
   if latest.stage is :playing {

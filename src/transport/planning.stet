@@ -61,5 +61,5 @@ fn Transport.demand_to_reach(self, cue: Position, tolerance: Int) -> Demand {
 }
 
 fn Transport.allowed_speed(self, demand: Demand) -> Speed {
-  min(demand.speed, governor.top_speed(@reel, @estimate, demand.direction, @braking))
+  min(demand.speed, governor.top_speed(@reel, @course(demand.direction)))
 }

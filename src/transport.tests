@@ -1,6 +1,6 @@
 import ./callers
 import ./reel { Fragile, HubDiameter, Inertia, PlaySpeed, Restricted, Tension, Thickness, Width }
-import ./transfer { Sound }
+import ./transfer { Part, Sound }
 import ./units { max_speed, ticks_per_second }
 
 const short_reel = Reel { length_mm: 60_000 }
@@ -461,16 +461,37 @@ test "whatever came before, a play or a wind comes to rest at its end of the tap
 // the estimate at its end.
 data Played { from: Int, to: Int, sound: Sound, doubt: Int, reported: Span }
 
+fn Transport.last_played(self, doubt: Int) -> Played {
+  heard = if @speed == @reel.play_speed() { Sound.clean } else { Sound.off_pitch }
+  sound = if @output.is_audible { heard } else { Sound.muted }
+  Played { from: @position - @speed, to: @position, sound, doubt, reported: @estimate }
+}
+
+table is_no_better(logged: Sound, heard: Sound) -> Bool {
+  :muted     | _                    => true
+  :off_pitch | :clean or :off_pitch => true
+  :clean     | :clean               => true
+  _          | _                    => false
+}
+
+// No tape is logged as better than it sounded.
+fn check_sounds(parts: [Part], played: [Played]) {
+  for part in parts {
+    for tick in played {
+      if part.from_mm * 1000 < tick.to and tick.from < part.to_mm * 1000 {
+        expect is_no_better(part.sound, tick.sound)
+      }
+    }
+  }
+}
+
 // Runs a transfer to its end, and returns each tick from the start of the run-up.
 fn Transport.transfer_and_watch(edit self, passage: Passage) -> List<Played> {
   var played = List<Played>(), doubt = 0, has_stopped = @mode is :stopped
   @finish(:transfer(passage, callers.anyone()), now => {
     if now.mode is :stopped { has_stopped = true }
     if has_stopped and now.mode is :playing and now.speed > 0 {
-      heard = if now.speed == now.reel.play_speed() { Sound.clean } else { Sound.off_pitch }
-      sound = if now.output.is_audible { heard } else { Sound.muted }
-      from = now.position - now.speed
-      played.push(Played { from, to: now.position, sound, doubt, reported: now.estimate })
+      played.push(now.last_played(doubt))
     }
 
     doubt = 2 * now.estimate.reach()
@@ -524,16 +545,8 @@ fn Transport.check_log(self, passage: Passage, played: [Played]) {
   parts = latest.parts
   expect latest.stage is :done and parts[0].began == 0
   expect parts[0].from_mm == passage.from_mm and parts[parts.size - 1].to_mm == passage.to_mm
-
-  // No tape is logged as better than it sounded.
-  for part in parts {
-    expect part.from_mm < part.to_mm
-    for tick in played {
-      if part.from_mm * 1000 < tick.to and tick.from < part.to_mm * 1000 {
-        expect Int(tick.sound) <= Int(part.sound)
-      }
-    }
-  }
+  expect parts.all(part => part.from_mm < part.to_mm)
+  check_sounds(parts, played)
 
   // Each edge is near a real change to that sound, which came at the time that's logged.
   last_short = played.find_last_where(tick => tick.reported.high <= passage.from_mm * 1000)
@@ -672,28 +685,21 @@ test "a transfer that's marked as it runs still ends, and never logs tape as bet
   steps: [(Ticks, NewMark); 5],
 ) {
   var deck = make.after([]) else return
-  var flawed = List<(Span, Sound)>(), ticks = 0
+  var played = List<Played>(), ticks = 0
   deck.give(transfer_of(0, make.length_mm))
   while not deck.is_at_rest() {
     for (tick, mark) in steps {
       if tick == ticks { _ = deck.takes(deck.marks_for(mark)) }
     }
 
+    doubt = 2 * deck.estimate.reach()
     deck.tick()
     deck.check_last_move()
     ticks += 1
-    moved = Span { low: deck.position - deck.speed, high: deck.position }
-    if deck.speed > 0 and not deck.output.is_audible { flawed.push((moved, :muted)) }
-    if 0 < deck.speed < deck.reel.play_speed() { flawed.push((moved, :off_pitch)) }
+    if deck.speed > 0 { played.push(deck.last_played(doubt)) }
   }
 
   latest = deck.transfer else panic("it was given")
   expect latest.stage is :done
-  for part in latest.parts {
-    for (moved, sound) in flawed {
-      if part.from_mm * 1000 < moved.high and moved.low < part.to_mm * 1000 {
-        expect Int(sound) <= Int(part.sound)
-      }
-    }
-  }
+  check_sounds(latest.parts, played)
 }

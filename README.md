@@ -255,7 +255,7 @@ values in a reply. Reading that line and writing the JSON are only tested. So is
   those inertias as given.
 - That ordinary reels load, and which ones are `too_heavy`.
 - That a description reaches the deck with all of its marks and defaults, and that a much worn
-  stretch's count reaches the caller.
+  metre's count reaches the caller.
 - Which error a refused `mark` gets, and that a repeat of a mark is taken even while the tape is
   braking for it.
 - That a `wait` notices its caller leaving, by a close or a reset, and frees its place for others.

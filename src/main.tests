@@ -619,7 +619,7 @@ test "callers who locate at once all see the deck stop at one of their cues" wit
   })
 }
 
-test "play from a cue inside a restricted passage is muted until the passage ends" with scenarios {
+test "play from a cue inside restricted tape is muted until that tape has gone by" with scenarios {
   with_server(() => {
     reel = `{"length_mm":100000,"restricted":[{"from_mm":9000,"to_mm":11000}]}`
     expect ask("a", "load {reel}\nlocate 10000") == "ok\nok"
@@ -677,7 +677,7 @@ test "play at the end of the tape is taken, and changes nothing" with scenarios 
   })
 }
 
-test "a much worn stretch is reported with every one of its passes" with scenarios {
+test "a much worn metre is reported with every one of its passes" with scenarios {
   with_speedup(100, () => {
     expect ask("a", `load {"length_mm":3000}`) == "ok"
     for _ in 0..150 {
@@ -1138,7 +1138,7 @@ test "a wind slows for a stretch that's marked ahead of it, and its wait stays o
   })
 }
 
-test "a running transfer mutes a passage that's restricted ahead of it" with scenarios {
+test "a running transfer mutes tape that's restricted ahead of it" with scenarios {
   with_speedup(20, () => {
     expect ask("a", load_long + "\ntransfer 1000 15000") == "ok\nok"
     while status().true_position_mm <= 2000 {}

@@ -35,7 +35,7 @@ pub fn Output.follow_order(edit self, order: Order) {
 
 // The last tick was at `speed`, and ended in `heads`.
 pub fn Output.follow_marks(edit self, marks: Marks, heads: Span, speed: Speed) {
-  if marks.restricted.any(passage => passage.touches(heads.low - speed, heads.high)) {
+  if marks.restricted.any(restriction => restriction.touches(heads.low - speed, heads.high)) {
     @is_audible = false
   }
 }

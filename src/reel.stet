@@ -26,6 +26,8 @@ pub type PlaySpeed = Decimal(3)
 pub data Fragile { from_mm: Millimetres, to_mm: Millimetres, max_speed_mm_s: SpeedMmPerSecond }
   where from_mm <= to_mm, "from_mm can't be after to_mm"
 
+// Callers know this as a restricted passage. The code calls it a restriction, and keeps `passage`
+// for the tape that a transfer copies.
 pub data Restricted { from_mm: Millimetres, to_mm: Millimetres }
   where from_mm <= to_mm, "from_mm can't be after to_mm"
 
@@ -49,7 +51,8 @@ pub data Reel {
     "has over 1000 marks of one kind",
     fragile.all(stretch => stretch.to_mm <= length_mm), "has a fragile stretch past its end",
     splices_mm.all(splice => splice <= length_mm), "has a splice past its end",
-    restricted.all(passage => passage.to_mm <= length_mm), "has a restricted passage past its end"
+    restricted.all(restriction => restriction.to_mm <= length_mm),
+    "has a restricted passage past its end"
 
 pub Reel is Json
 
@@ -75,7 +78,7 @@ pub fn Reel.with_marks(self, marks: Marks) -> Reel fails Refusal {
 
   if marks.fragile.any(stretch => stretch.to_mm > @length_mm)
       or marks.splices_mm.any(splice => splice > @length_mm)
-      or marks.restricted.any(passage => passage.to_mm > @length_mm) {
+      or marks.restricted.any(restriction => restriction.to_mm > @length_mm) {
     fail Refusal.mark_past_end
   }
 
@@ -93,7 +96,7 @@ pub spec fn Reel.has_room_for(self, marks: Marks) -> Bool {
     and @restricted.size + marks.restricted.size <= 1000
     and (every stretch in marks.fragile { stretch.to_mm <= @length_mm })
     and (every splice in marks.splices_mm { splice <= @length_mm })
-    and every passage in marks.restricted { passage.to_mm <= @length_mm }
+    and every restriction in marks.restricted { restriction.to_mm <= @length_mm }
 }
 
 pub spec fn Reel.is_marked_copy(self, before: Reel, marks: Marks) -> Bool {
@@ -130,7 +133,7 @@ pub fn Reel.play_speed(self) -> Speed {
 pub fn Reel.whole_tape(self) -> Span { Span { low: 0, high: @length() } }
 
 pub fn Reel.is_restricted_within(self, low: Position, high: Position) -> Bool {
-  @restricted.any(passage => passage.touches(low, high))
+  @restricted.any(restriction => restriction.touches(low, high))
 }
 
 pub fn Restricted.touches(self, low: Int, high: Int) -> Bool {

@@ -10,7 +10,7 @@ import ./sensors { Spin }
 import ./transfer { Sound, Transfer }
 import ./transport { Transport }
 import ./units { Position, ticks_per_second, um_per_mm }
-import ./wear { stretch_length }
+import ./wear { um_per_metre }
 
 // Three places, so a length in millimetres is exact.
 pub type Thousandths = Decimal(3)
@@ -44,9 +44,13 @@ pub fn status(deck: Transport) -> Status {
 
   // **Callers only hear tape that's being played, and never a restricted part of it.**
   claim if not result.muted {
-    result.mode == "playing" and result.speed_mm_s > 0 and every passage in deck.reel.restricted {
-      not (passage.from_mm * 1000 <= result.true_position_mm.units <= passage.to_mm * 1000)
-    }
+    result.mode == "playing"
+      and result.speed_mm_s > 0
+      and every restriction in deck.reel.restricted {
+        not (restriction.from_mm * 1000
+          <= result.true_position_mm.units
+          <= restriction.to_mm * 1000)
+      }
   }
 
   // **From a transfer until the next `play`, they only hear its passage,** to within twice the
@@ -97,7 +101,7 @@ fn reel_status(reel: Reel, wound: Position, spin: Spin) -> ReelStatus {
   }
 }
 
-// Neighbouring stretches that have passed the heads equally often.
+// Neighbouring metres that have passed the heads equally often.
 pub data Passes { from_mm: Int, to_mm: Int, passes: Int }
 
 pub Passes is Json
@@ -113,16 +117,16 @@ pub fn passes(deck: Transport) -> List<Passes> {
     }
   }
 
-  stretch_mm = stretch_length / um_per_mm
+  mm_per_metre = um_per_metre / um_per_mm
   var ranges = List<Passes>()
-  for stretch, count in deck.wear.passes {
-    invariant covers(ranges, min(stretch * 1000, deck.reel.length_mm))
+  for metre, count in deck.wear.passes {
+    invariant covers(ranges, min(metre * 1000, deck.reel.length_mm))
 
-    to_mm = min((stretch + 1) * stretch_mm, deck.reel.length_mm)
+    to_mm = min((metre + 1) * mm_per_metre, deck.reel.length_mm)
     if edit ranges.last() is some(range) and range.passes == count {
       range.to_mm = to_mm
     } else {
-      ranges.push(Passes { from_mm: stretch * stretch_mm, to_mm, passes: count })
+      ranges.push(Passes { from_mm: metre * mm_per_metre, to_mm, passes: count })
     }
   }
 

@@ -81,8 +81,8 @@ pub type Transport {
 
   // **Nothing restricted is heard,** even for part of a tick, and nor is a wind.
   claim if @output.is_audible {
-    @mode is :playing and @speed > 0 and every passage in @reel.restricted {
-      @position < passage.from_mm * 1000 or passage.to_mm * 1000 < @position - @speed
+    @mode is :playing and @speed > 0 and every restriction in @reel.restricted {
+      @position < restriction.from_mm * 1000 or restriction.to_mm * 1000 < @position - @speed
     }
   }
 
@@ -134,7 +134,7 @@ pub type Transport {
 
   claim @fits_unlogged_tape()
 
-  claim @wear.passes.size == @reel.length().ceil_div(wear.stretch_length)
+  claim @wear.passes.size == @reel.length().ceil_div(wear.um_per_metre)
 
   // It's never too late to brake, and braking is safe anywhere on the tape.
   claim governor.allows(@reel, @course(@direction).at(@position), @speed - @braking)
@@ -216,8 +216,9 @@ pub fn Transport.mark(edit self, marks: Marks) {
 
   // It only changes the sound by muting tape that it may have restricted.
   claim @output.is_audible == old @output.is_audible
-    or (not @output.is_audible and any passage in marks.restricted {
-      passage.from_mm * 1000 <= @estimate.high and @estimate.low - @speed <= passage.to_mm * 1000
+    or (not @output.is_audible and any restriction in marks.restricted {
+      restriction.from_mm * 1000 <= @estimate.high
+        and @estimate.low - @speed <= restriction.to_mm * 1000
     })
 
   // **Marks that fit are only refused for a limit that may be too near to brake for.**
@@ -243,7 +244,7 @@ pub spec fn Transport.is_in_time_for(self, marks: Marks) -> Bool {
     }
 }
 
-// Whether the tape is slow enough for this stretch, surely past it, or a braking distance short of
+// Whether the tape is slow enough for this limit, surely past it, or a braking distance short of
 // it.
 spec fn Transport.is_clear_of(self, from_mm: Int, to_mm: Int, max_speed_mm_s: Int) -> Bool {
   limit = max_speed_mm_s * 8
@@ -305,8 +306,8 @@ pub fn Transport.tick(edit self) {
       and @speed > 0
       and (old self).should_sound(@position)
       and not @output.is_audible {
-    any passage in @reel.restricted {
-      passage.from_mm * 1000 <= @estimate.high and old @estimate.low <= passage.to_mm * 1000
+    any restriction in @reel.restricted {
+      restriction.from_mm * 1000 <= @estimate.high and old @estimate.low <= restriction.to_mm * 1000
     }
   }
 

@@ -166,7 +166,7 @@ test "a cue that's too near to brake for is overshot, and then reached" {
   expect furthest > cue + 5_000_000 and (deck.position - cue).abs() <= 500
 }
 
-test "play is muted through restricted passages, and for at most 3 mm around them" {
+test "play is muted through restricted tape, and for at most 3 mm around it" {
   reel = Reel {
     length_mm: 5000,
     restricted: [
@@ -329,8 +329,8 @@ fn Transport.check_marks_between(self, low: Int, high: Int) {
     }
   }
 
-  for passage in @reel.restricted {
-    if passage.from_mm * 1000 <= high and low <= passage.to_mm * 1000 {
+  for restriction in @reel.restricted {
+    if restriction.from_mm * 1000 <= high and low <= restriction.to_mm * 1000 {
       expect not @output.is_audible
     }
   }
@@ -370,7 +370,9 @@ type Percent = Int where 0 <= it <= 100
 type Ticks = Int where 0 <= it <= 400
 type ShortLength = Int where 1 <= it <= 4000
 type BriskSpeed = Int where 20 <= it <= 5000  // Slower ones only make a session longer.
-type Request = stop | play | wind(Direction, Speed) | locate(Percent)
+
+// An order that suits a reel of any length.
+type Plan = stop | play | wind(Direction, Speed) | locate(Percent)
 
 // A reel of any make. Its marks are placed by percentages, so that they're always on the tape.
 data Make {
@@ -411,8 +413,8 @@ fn Make.reel(self) -> Reel {
   }
 }
 
-fn Make.order(self, request: Request) -> Order {
-  match request {
+fn Make.order(self, plan: Plan) -> Order {
+  match plan {
     :stop => :stop
     :play => :play
     :wind(direction, speed) => :wind(direction, speed)
@@ -420,11 +422,11 @@ fn Make.order(self, request: Request) -> Order {
   }
 }
 
-// Returns the deck after each request has had its ticks, or none if the reel is too heavy.
-fn Make.after(self, requests: [(Request, Ticks)]) -> Transport? {
+// Returns the deck after each plan has had its ticks, or none if the reel is too heavy.
+fn Make.after(self, plans: [(Plan, Ticks)]) -> Transport? {
   var deck = try Transport.threaded(@reel())
-  for (request, ticks) in requests {
-    deck.give(@order(request))
+  for (plan, ticks) in plans {
+    deck.give(@order(plan))
     for _ in 0..ticks { deck.tick() }
   }
 
@@ -433,10 +435,10 @@ fn Make.after(self, requests: [(Request, Ticks)]) -> Transport? {
 
 test "whatever came before, a locate comes to rest at its cue" (
   make: Make,
-  requests: [(Request, Ticks); 6],
+  plans: [(Plan, Ticks); 6],
   cue: Percent,
 ) {
-  var deck = make.after(requests) else return
+  var deck = make.after(plans) else return
   deck.finish(make.order(:locate(cue)), _ => {})
   miss = (deck.position - make.place(cue) * 1000).abs()
   expect miss <= 500 + 2 * deck.estimate.reach()
@@ -445,10 +447,10 @@ test "whatever came before, a locate comes to rest at its cue" (
 
 test "whatever came before, a play or a wind comes to rest at its end of the tape" (
   make: Make,
-  requests: [(Request, Ticks); 6],
+  plans: [(Plan, Ticks); 6],
   wind: Direction?,
 ) {
-  var deck = make.after(requests) else return
+  var deck = make.after(plans) else return
   order = if wind is some(direction) { Order.wind(direction, max_speed) } else { Order.play }
   deck.finish(order, _ => {})
   left = if wind == Direction.back { deck.position } else { make.length_mm * 1000 - deck.position }
@@ -570,10 +572,10 @@ fn Transport.check_transfer(edit self, passage: Passage) {
 
 test "whatever came before, a transfer plays its passage and logs what really happened" (
   make: Make,
-  requests: [(Request, Ticks); 3],
+  plans: [(Plan, Ticks); 3],
   ends: (Percent, Percent),
 ) {
-  var deck = make.after(requests) else return
+  var deck = make.after(plans) else return
   from_mm = min(make.place(min(ends.0, ends.1)), make.length_mm - 1)
   to_mm = max(make.place(max(ends.0, ends.1)), from_mm + 1)
   deck.check_transfer(Passage { from_mm, to_mm })
@@ -663,11 +665,11 @@ fn Transport.marks_for(self, mark: NewMark) -> Marks {
 
 test "whenever a mark is taken, the tape keeps to it from then on" (
   make: Make,
-  steps: [(Request, FewTicks, NewMark, Ticks); 5],
+  steps: [(Plan, FewTicks, NewMark, Ticks); 5],
 ) {
   var deck = make.after([]) else return
-  for (request, ticks_before, mark, ticks_after) in steps {
-    deck.give(make.order(request))
+  for (plan, ticks_before, mark, ticks_after) in steps {
+    deck.give(make.order(plan))
     for tick in 0..=ticks_before + ticks_after {
       deck.tick()
       deck.check_last_move()

@@ -37,8 +37,10 @@ pub fn Zone.top_speed(self, course: Course) -> Speed {
 }
 
 fn Zone.is_behind(self, course: Course) -> Bool {
-  heads = course.heads
-  if course.direction is :forward { @span.high < heads.low } else { @span.low > heads.high }
+  match course.direction {
+    :forward => @span.high < course.heads.low
+    :back => @span.low > course.heads.high
+  }
 }
 
 // The least tape that may be left before the zone. It's 0 if the heads may be in it already.

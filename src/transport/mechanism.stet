@@ -34,8 +34,9 @@ fn Transport.stand_still(edit self) {
   record_move(edit @moves, edit @transfer_moves, @order, proof_only(move))
 }
 
-// Plays or winds. Whenever that ends, the deck settles before it does anything else.
-fn Transport.drive(edit self) {
+// Plays or winds. Whenever that ends, the deck settles before it does anything else. It's inline
+// because nearly every tick calls it.
+inline fn Transport.drive(edit self) {
   proved require @mode is :playing | :winding
 
   @roll(@next_speed())

@@ -30,6 +30,7 @@ pub proof fn braking_is_enough(reel: Reel, course: Course, from: Position, speed
   claim 0 <= to <= reel.length() and allows(reel, course.at(to), speed - course.braking)
   claim keeps_limits(reel, from, to)
 
+  zone_is_obeyed(end_zone(reel, course.direction), course, from, speed)
   zone_can_be_braked_for(end_zone(reel, course.direction), course, from, to, speed)
   prove every stretch in reel.fragile {
     is_obeyed(fragile_zone(stretch), from, to)

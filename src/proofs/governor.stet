@@ -8,12 +8,15 @@ pub proof fn estimate_is_cautious(reel: Reel, course: Course, position: Position
   claim allows(reel, course.at(position), speed)
 
   zone_is_cautious(end_zone(reel, course.direction), course, position)
+
+  // The same reason holds for each stretch,
   prove every stretch in reel.fragile {
     speed <= fragile_zone(stretch).top_speed(course.at(position))
   } by {
     zone_is_cautious(fragile_zone(stretch), course, position)
   }
 
+  // and for each splice.
   prove every splice in reel.splices_mm {
     speed <= splice_zone(reel, splice).top_speed(course.at(position))
   } by {
@@ -84,10 +87,11 @@ pub proof fn marks_are_in_time(
     zone_is_in_time(fragile_zone(stretch), reel, course, position, speed)
   }
 
-  // The prover can find this one's reason by itself, but it's the same as for a stretch.
+  // The prover can find this one's reason by itself.
   prove every splice in marks.splices_mm {
     is_in_hand(splice_zone(reel, splice), course, position, speed)
   } by {
+    // A splice is just another zone.
     zone_is_in_time(splice_zone(reel, splice), reel, course, position, speed)
   }
 }
@@ -105,13 +109,17 @@ proof fn zone_is_in_time(zone: Zone, reel: Reel, course: Course, position: Posit
 
   claim is_in_hand(zone, course, position, speed)
 
+  // Either there's room to brake,
   if zone.has_room_to_brake(course, speed) { room_is_enough(zone, course, position, speed) }
+
+  // or the tape is braking for an older stretch,
   prove every stretch in reel.fragile {
     if zone.is_shielded(course, fragile_zone(stretch)) { is_in_hand(zone, course, position, speed) }
   } by {
     shield_is_enough(zone, fragile_zone(stretch), course, position, speed)
   }
 
+  // or for an older splice.
   prove every splice in reel.splices_mm {
     if zone.is_shielded(course, splice_zone(reel, splice)) {
       is_in_hand(zone, course, position, speed)

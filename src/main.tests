@@ -1,35 +1,20 @@
 // These tests run the real main on a simulated network and clock, so a wait takes no time and a
 // race can be repeated.
-import json
 import net
 import tasks
-import server/scenarios { checkpoint, send_sigterm, wait, write_bytes, write_bytes_until }
-import ./report { LoggedPart, Status, Thousandths, TransferLog }
+import server/scenarios { checkpoint, send_sigterm, wait, write_bytes }
+import ./report { LoggedPart, Thousandths }
+import ./scenes/helpers {
+  Sample, ask, clean_reply, exchange, finish, finish_sending, is_at_rest, listen, load_heavy,
+  load_long, load_marked, load_plain, log, play_beyond, run_script, send, start_script, status,
+  status_in, summary, wait_for_rest, watch,
+}
 
 fn with_server(scenario: fn()) { with_speedup(1, scenario) }
 
 fn with_speedup(speedup: Int, scenario: fn()) {
   scenarios.run(main, settings: ["--listen", "127.0.0.1:8090", "--speedup", "{speedup}"], scenario)
 }
-
-// Sends a line on the named connection, which stays open, and returns what arrives within a second.
-fn ask(connection: Str, line: Str) -> Text {
-  write_bytes(connection, "{line}\n", 1s).bytes().utf8_lossy().trim_suffix("\n")
-}
-
-// Like `ask`, for a line whose reply may take up to a minute.
-fn ask_patiently(connection: Str, line: Str) -> Text {
-  reply = write_bytes_until(connection, "{line}\n", 60s, so_far => so_far.bytes().ends_with("\n"))
-  reply.bytes().utf8_lossy().trim_suffix("\n")
-}
-
-fn status_in(reply: Str) -> Status {
-  json.decode<Status>(reply.trim_prefix("ok ")) catch _ { panic("not a status: {reply}") }
-}
-
-fn status() -> Status { status_in(ask("observer", "status")) }
-
-const load_plain = `load {"length_mm":100000}`
 
 test "callers share one deck, which holds one reel at a time" with scenarios {
   with_server(() => {
@@ -49,7 +34,7 @@ test "a description comes back whole, and the defaults are those in README.md" w
       + `{"from_mm":7,"to_mm":8,"max_speed_mm_s":9},{"from_mm":1,"to_mm":7,"max_speed_mm_s":2}],`
       + `"splices_mm":[5,3,5],"splice_speed_mm_s":70,`
       + `"restricted":[{"from_mm":9000,"to_mm":9000},{"from_mm":0,"to_mm":4}]}`
-    expect ask("a", "load {full}\ndescribe\nunload") == "ok\nok {full}\nok"
+    expect send("a", ["load {full}", "describe", "unload"]) == ["ok", "ok {full}", "ok"]
 
     expect ask("a", load_plain) == "ok"
     expect ask("a", "describe")
@@ -82,7 +67,7 @@ test "the play speed is a number, and has to be a standard one" with scenarios {
   with_server(() => {
     expect ask("a", `load {"length_mm":9000,"play_ips":7}`)
       == `error bad_argument "play_ips": must be 1.875, 3.75, 7.5, 15 or 30`
-    expect ask("a", `load {"length_mm":9000,"play_ips":3.75}` + "\nplay") == "ok\nok"
+    expect send("a", [`load {"length_mm":9000,"play_ips":3.75}`, "play"]) == ["ok", "ok"]
     expect status().speed_mm_s == 95.25
   })
 }
@@ -134,9 +119,8 @@ test "with no reel, a line that can't be read is refused for that first" with sc
 
 test "a line that isn't a command closes the connection" with scenarios {
   with_server(() => {
-    reply = write_bytes("a", "{each("eject", "PLAY", "", " ")}\n{load_plain}\n", 1s)
-    expect reply.bytes() == "error unknown_command goodbye\n"
-    expect reply.is_closed()
+    heard = exchange("a", [each("eject", "PLAY", "", " "), load_plain])
+    expect heard.replies == ["error unknown_command goodbye"] and heard.is_closed
     expect ask("b", "describe") == "error no_reel no reel is loaded"
   })
 }
@@ -154,21 +138,21 @@ test "a line that's cut off by a disconnect isn't carried out" with scenarios {
 test "a line may have 256 KiB, and a longer one closes the connection" with scenarios {
   with_server(() => {
     expect ask("a", load_plain.pad_end(262_144)) == "ok"
-    reply = write_bytes("a", "play".pad_end(262_145) + "\n", 1s)
-    expect reply.bytes() == "error too_long a line may have at most 262144 bytes\n"
-    expect reply.is_closed() and status().order == "stop"
+    heard = exchange("a", ["play".pad_end(262_145)])
+    expect heard.replies == ["error too_long a line may have at most 262144 bytes"]
+    expect heard.is_closed and status().order == "stop"
   })
 }
 
 test "a connection that's silent for 60 s is closed, unless it's in a wait" with scenarios {
   with_server(() => {
-    expect ask("waiting", load_plain + "\nplay\nwait") == "ok\nok"
+    expect send("waiting", [load_plain, "play", "wait"]) == ["ok", "ok"]
     expect ask("silent", "play") == "ok"
-    expect not write_bytes("silent", "", 59s).is_closed()
-    expect write_bytes("silent", "", 2s).is_closed()
+    expect not exchange("silent", [], 59s).is_closed
+    expect exchange("silent", [], 2s).is_closed
 
     expect ask("operator", "stop") == "ok"
-    expect status_in(write_bytes("waiting", "", 1s).bytes().utf8_lossy()).mode == "stopped"
+    expect listen("waiting") is [reply] and status_in(reply).mode == "stopped"
   })
 }
 
@@ -224,7 +208,7 @@ test "a wind carries on after its caller leaves, and the reel stays on till it s
 
 test "a reel can't be unloaded while it's settling" with scenarios {
   with_server(() => {
-    expect ask("a", load_plain + "\nwind forward 1") == "ok\nok"
+    expect send("a", [load_plain, "wind forward 1"]) == ["ok", "ok"]
     expect ask("a", "stop") == "ok"
     expect ask("a", "unload") == "error moving stop the tape first"
     wait(200ms)
@@ -250,7 +234,7 @@ test "if callers start the tape and unload it at once, just one of the two happe
 
 test "a caller sees a wind settle for 200 ms before play begins" with scenarios {
   with_server(() => {
-    expect ask("a", load_plain + "\nwind forward 1") == "ok\nok"
+    expect send("a", [load_plain, "wind forward 1"]) == ["ok", "ok"]
 
     // This wind stops in one tick. Each reply takes the test 100 ms to read.
     expect ask("a", "play") == "ok"
@@ -281,7 +265,7 @@ test "a locate corrects for the slipping counter, and wait reports the arrival" 
     expect ask("a", "locate 80000") == "ok"
     expect ask("a", "wait 0") == "error timed_out the deck isn't at rest yet"
     expect status().order == "locate"
-    arrived = status_in(ask_patiently("a", "wait"))
+    arrived = wait_for_rest("a")
     expect arrived.mode == "stopped" and arrived.order == "stop"
     expect 79_999.5 <= arrived.true_position_mm <= 80_000.5 and arrived.counter_mm < 79_000
   })
@@ -290,21 +274,12 @@ test "a locate corrects for the slipping counter, and wait reports the arrival" 
 test "a wait gives up on time, whatever the speedup, and the tape plays on" with scenarios {
   with_speedup(each(1, 20), () => {
     expect ask("a", load_plain) == "ok"
-    expect ask("a", "play\nwait 3") == "ok"  // The first reply isn't held back by the wait.
+    expect send("a", ["play", "wait 3"]) == ["ok"]  // The first reply isn't held back by the wait.
     started = checkpoint().at
-    expect write_bytes("a", "", 5s).bytes() == "error timed_out the deck isn't at rest yet\n"
+    expect listen("a", 5s) == ["error timed_out the deck isn't at rest yet"]
     expect 2900 <= checkpoint().at - started <= 3100
     expect status().mode == "playing"
   })
-}
-
-// Sends `lines` together, and returns their replies, which may take up to `limit` in all.
-fn run_script(connection: Str, lines: [Str], limit: Duration = 60s) -> List<Text> {
-  replies = write_bytes_until(connection, lines.join("\n") + "\n", limit, so_far => {
-    so_far.bytes().count(byte => byte == '\n') == lines.size
-  })
-
-  replies.bytes().utf8_lossy().lines().map(line => "{line}")
 }
 
 test "a bare wait sits out a transfer that takes over an hour" with scenarios {
@@ -338,18 +313,18 @@ test "the lines behind a wait are carried out after it times out" with scenarios
 
 test "the line after a wait isn't carried out until the deck is at rest" with scenarios {
   with_server(() => {
-    expect ask("a", load_plain + "\nlocate 2000\nwait\nplay") == "ok\nok"
+    expect send("a", [load_plain, "locate 2000", "wait", "play"]) == ["ok", "ok"]
     expect status().order == "locate"
-    (arrival, rest) = write_bytes("a", "", 10s).bytes().utf8_lossy().cut('\n')
-    expect 1999.5 <= status_in(arrival).true_position_mm <= 2000.5 and rest == "ok\n"
+    expect listen("a", 10s) is [arrival, "ok"]
+      and 1999.5 <= status_in(arrival).true_position_mm <= 2000.5
     expect status().order == "play"
   })
 }
 
 test "a wait sees the deck stop, though another caller starts it again at once" with scenarios {
   with_server(() => {
-    expect ask("script", load_plain + "\nlocate 5000\nwait\nplay") == "ok\nok"
-    arrival = status_in(ask_patiently("observer", "wait 30"))
+    expect send("script", [load_plain, "locate 5000", "wait", "play"]) == ["ok", "ok"]
+    arrival = status_in(ask("observer", "wait 30", 60s))
     expect arrival.mode == "stopped" and 4999.5 <= arrival.true_position_mm <= 5000.5
     expect status().order == "play"
   })
@@ -357,39 +332,25 @@ test "a wait sees the deck stop, though another caller starts it again at once" 
 
 test "a wait reports its own reel, though another caller changes it at once" with scenarios {
   with_server(() => {
-    expect ask("script", load_plain + "\nlocate 5000\nwait\nunload\n" + load_plain) == "ok\nok"
-    expect 4999.5 <= status_in(ask_patiently("observer", "wait 30")).true_position_mm <= 5000.5
+    expect send("script", [load_plain, "locate 5000", "wait", "unload", load_plain]) == ["ok", "ok"]
+    expect 4999.5 <= status_in(ask("observer", "wait 30", 60s)).true_position_mm <= 5000.5
     expect status().true_position_mm == 0
   })
 }
 
-table Command | line: Str {
-  play        | "play"
-  stop        | "stop"
-  rewind      | "wind back"
-  locate      | "locate 1000"
-  wait        | "wait 1"
-  unload      | "unload"
-  load        | `load {"length_mm":9000}`
-}
-
 test "every open wait reports the same stop, whatever the callers do next" (
-  scripts: [[Command?; 4]; 3],
+  scripts: [[Sample?; 4]; 3],
   is_stopped_early: Bool,
 ) with scenarios {
   with_server(() => {
-    expect ask("operator", load_plain + "\nlocate 2000") == "ok\nok"
+    expect send("operator", [load_plain, "locate 2000"]) == ["ok", "ok"]
     for caller, script in scripts {
-      lines = script.filter_map(step => step.map(command => "{command.line}\n"))
-      expect write_bytes("caller-{caller}", "wait 10\n" + lines.join(""), 100ms).bytes().is_empty()
+      lines = script.filter_map(step => step?.line)
+      expect send("caller-{caller}", ["wait 10"] + lines, 100ms).is_empty()
     }
 
     if is_stopped_early { expect ask("operator", "stop") == "ok" }
-    answers = List.filled_by(3, caller => {
-      replies = write_bytes("caller-{caller}", "", 11s).bytes().utf8_lossy()
-      status_in(replies.cut('\n').0)
-    })
-
+    answers = List.filled_by(3, caller => status_in(listen("caller-{caller}", 11s)[0]))
     stop = answers[0]
     expect answers.all(answer => answer == stop) and stop.mode == "stopped" and stop.order == "stop"
     (least, most) = if is_stopped_early { (1, 1000) } else { (2000, 2000) }
@@ -397,32 +358,12 @@ test "every open wait reports the same stop, whatever the callers do next" (
   })
 }
 
-const load_long = `load {"length_mm":360000}`
 const caller_left = "error caller_left keep the connection open while you wait"
-
-// Sends `lines` together on a new connection, which the test can leave in any way.
-fn start_script(lines: Str) -> net.Conn {
-  script = net.connect("127.0.0.1", scenarios.port)
-  script.add("{lines}\n".bytes)
-  script
-}
-
-// Closes just the sending side, and returns the replies once the server has closed its own. That
-// has to take under a second.
-fn finish_sending(script: net.Conn) -> List<Text> {
-  Net.shutdown(script)
-  var replies = List<u8>()
-  tasks.limit_waits(1s, () => {
-    while script.next() is some(bytes) { replies.extend(bytes) }
-  })
-
-  replies.utf8_lossy().lines().map(line => "{line}")
-}
 
 test "a stop doesn't start the winds that a killed script had queued" with scenarios {
   with_server(() => {
     expect ask("b", load_long) == "ok"
-    expect ask("a", "play\nwait\nwind forward\nwait\nwind back") == "ok"
+    expect send("a", ["play", "wait", "wind forward", "wait", "wind back"]) == ["ok"]
     scenarios.close("a")
     wait(2s)
     expect status().mode == "playing"
@@ -436,7 +377,7 @@ test "a stop doesn't start the winds that a killed script had queued" with scena
 test "a wait that would have timed out doesn't start a killed script's wind" with scenarios {
   with_server(() => {
     expect ask("b", load_long) == "ok"
-    expect ask("a", "play\nwait 3\nwind forward") == "ok"
+    expect send("a", ["play", "wait 3", "wind forward"]) == ["ok"]
     wait(1s)
     scenarios.close("a")
     wait(5s)
@@ -448,8 +389,8 @@ test "a caller that closes its sending side is told that it left, and its locate
     with scenarios {
   with_server(() => {
     expect ask("b", load_long) == "ok"
-    expect finish_sending(start_script("locate 5000\nwait\nunload")) == ["ok", caller_left]
-    arrival = status_in(ask_patiently("b", "wait"))
+    expect finish_sending(start_script(["locate 5000", "wait", "unload"])) == ["ok", caller_left]
+    arrival = wait_for_rest("b")
     expect arrival.mode == "stopped" and 4999 <= arrival.true_position_mm <= 5001
     expect ask("b", "describe").starts_with(`ok {"length_mm":360000,`)
   })
@@ -458,7 +399,7 @@ test "a caller that closes its sending side is told that it left, and its locate
 test "a wait that finds the deck at rest is answered, though its caller has left" with scenarios {
   with_server(() => {
     expect ask("b", load_long) == "ok"
-    replies = finish_sending(start_script("wait\nplay\nstatus"))
+    replies = finish_sending(start_script(["wait", "play", "status"]))
     expect replies.size == 3 and replies[1] == "ok"
     expect status_in(replies[0]).mode == "stopped" and status_in(replies[2]).order == "play"
   })
@@ -467,12 +408,11 @@ test "a wait that finds the deck at rest is answered, though its caller has left
 test "a caller that leaves doesn't disturb another's wait, or the lines behind it" with scenarios {
   with_server(() => {
     expect ask("b", load_long) == "ok"
-    expect ask("a", "play\nwait\nwind forward 250") == "ok"
-    Net.close(start_script("wait\nwind back"))
+    expect send("a", ["play", "wait", "wind forward 250"]) == ["ok"]
+    Net.close(start_script(["wait", "wind back"]))
     wait(2s)
     expect ask("b", "stop") == "ok"
-    (arrival, rest) = write_bytes("a", "", 1s).bytes().utf8_lossy().cut('\n')
-    expect status_in(arrival).mode == "stopped" and rest == "ok\n"
+    expect listen("a") is [arrival, "ok"] and status_in(arrival).mode == "stopped"
     wait(3s)
     expect status().order == "wind" and status().speed_mm_s == 250
   })
@@ -480,7 +420,7 @@ test "a caller that leaves doesn't disturb another's wait, or the lines behind i
 
 test "a caller that has left is served up to its first wait that has to wait" with scenarios {
   with_server(() => {
-    replies = finish_sending(start_script("wait\n{load_plain}\nwait\nplay\nwait\nstop"))
+    replies = finish_sending(start_script(["wait", load_plain, "wait", "play", "wait", "stop"]))
     expect replies[..2] == ["error no_reel no reel is loaded", "ok"]
     expect status_in(replies[2]).mode == "stopped" and replies[3..] == ["ok", caller_left]
     expect status().order == "play"
@@ -490,7 +430,7 @@ test "a caller that has left is served up to its first wait that has to wait" wi
 test "a caller that stays may queue more behind a wait than one that leaves" with scenarios {
   with_server(() => {
     expect ask("b", load_plain) == "ok"
-    script = start_script("locate 2000\nwait\n" + "play".pad_end(262_144))
+    script = start_script(["locate 2000", "wait", "play".pad_end(262_144)])
     wait(3s)
     replies = finish_sending(script)
     expect replies.size == 3 and status_in(replies[1]).mode == "stopped" and replies[2] == "ok"
@@ -503,7 +443,7 @@ type Percent = Int where 0 <= it < 100
 type WaitSeconds = Int where 0 <= it <= 4
 
 test "nothing behind a wait is carried out once its caller has left" (
-  queued: [Command; 3],
+  queued: [Sample; 3],
   departure: Departure,
   seconds: WaitSeconds,
   percent_waited: Percent,
@@ -511,8 +451,8 @@ test "nothing behind a wait is carried out once its caller has left" (
 ) with scenarios {
   with_server(() => {
     // The locate takes over 2 s, so the wait may end either way, but not before its caller leaves.
-    expect ask("operator", load_plain + "\nlocate 2000") == "ok\nok"
-    script = start_script("wait {seconds}\n" + queued.map(command => command.line).join("\n"))
+    expect send("operator", [load_plain, "locate 2000"]) == ["ok", "ok"]
+    script = start_script(["wait {seconds}", queued[0].line, queued[1].line, queued[2].line])
     delay_ms = min(seconds, 2) * 10 * percent_waited
     if delay_ms > 0 { wait(Duration.from_ms(delay_ms)) }
     match departure {
@@ -522,7 +462,7 @@ test "nothing behind a wait is carried out once its caller has left" (
     }
 
     if is_stopped_early { expect ask("operator", "stop") == "ok" }
-    arrival = status_in(ask_patiently("operator", "wait"))
+    arrival = wait_for_rest("operator")
     if not is_stopped_early { expect 1999.5 <= arrival.true_position_mm <= 2000.5 }
     wait(5s)
     expect status() == arrival
@@ -534,7 +474,7 @@ test "a caller that leaves just as the deck stops gets all of its lines or none"
     var reply_counts = List<Int>()
     for ticks in 20..40 {
       expect ask("operator", load_plain) == "ok"
-      script = start_script("locate 1\nwait\nunload")
+      script = start_script(["locate 1", "wait", "unload"])
       wait(8ms * ticks)
       Net.shutdown(script)
       just_after = ask("operator", "status")
@@ -543,7 +483,7 @@ test "a caller that leaves just as the deck stops gets all of its lines or none"
         expect replies.size == 3 and status_in(replies[1]).mode == "stopped"
       } else {
         expect replies == ["ok", caller_left]
-        expect status_in(ask_patiently("operator", "wait")).mode == "stopped"
+        expect wait_for_rest("operator").mode == "stopped"
         expect ask("operator", "unload") == "ok"
       }
 
@@ -578,8 +518,8 @@ test "however much time passes, a wait only ends at its own limit, a stop or a d
   does_leave: Bool,
 ) with scenarios {
   scenarios.run(serve_stalled_deck, () => {
-    expect ask("operator", load_plain + "\nplay") == "ok\nok"
-    script = start_script(if limit is some(seconds) { "wait {seconds}" } else { "wait" })
+    expect send("operator", [load_plain, "play"]) == ["ok", "ok"]
+    script = start_script([if limit is some(seconds) { "wait {seconds}" } else { "wait" }])
     seconds_waited = 1 << doublings
     wait(1s * seconds_waited + 500ms, jumps: 100)
 
@@ -612,7 +552,7 @@ test "callers who locate at once all see the deck stop at one of their cues" wit
     expect ask("a", load_plain) == "ok"
     arrivals = simulate(only: [], () => tasks.map_index(3, i => {
       expect ask("caller-{i}", "locate {(i + 1) * 20_000}") == "ok"
-      status_in(ask_patiently("caller-{i}", "wait")).true_position_mm.to_int(:half_even)
+      wait_for_rest("caller-{i}").true_position_mm.to_int(:half_even)
     }))
 
     expect arrivals.all(place => place == arrivals[0]) and [20_000, 40_000, 60_000].has(arrivals[0])
@@ -622,8 +562,8 @@ test "callers who locate at once all see the deck stop at one of their cues" wit
 test "play from a cue inside restricted tape is muted until that tape has gone by" with scenarios {
   with_server(() => {
     reel = `{"length_mm":100000,"restricted":[{"from_mm":9000,"to_mm":11000}]}`
-    expect ask("a", "load {reel}\nlocate 10000") == "ok\nok"
-    _ = ask_patiently("a", "wait")
+    expect send("a", ["load {reel}", "locate 10000"]) == ["ok", "ok"]
+    _ = wait_for_rest("a")
     expect ask("a", "play") == "ok"
     expect status().mode == "playing" and status().muted
     wait(6s)
@@ -657,13 +597,13 @@ test "passes are reported for the whole tape, and start again with each load" wi
     expect ask("a", load) == "ok"
     for cue in [8500, 2500, 4500] {
       expect ask("a", "locate {cue}") == "ok"
-      _ = ask_patiently("a", "wait")
+      _ = wait_for_rest("a")
     }
 
     expect ask("a", "passes")
       == `ok [{"from_mm":0,"to_mm":2000,"passes":1},{"from_mm":2000,"to_mm":5000,"passes":3},`
         + `{"from_mm":5000,"to_mm":9000,"passes":2},{"from_mm":9000,"to_mm":10500,"passes":0}]`
-    expect ask("a", "unload\n{load}") == "ok\nok"
+    expect send("a", ["unload", load]) == ["ok", "ok"]
     expect ask("a", "passes") == `ok [{"from_mm":0,"to_mm":10500,"passes":0}]`
   })
 }
@@ -683,7 +623,7 @@ test "a much worn metre is reported with every one of its passes" with scenarios
     for _ in 0..150 {
       for cue in [1600, 1400] {
         expect ask("a", "locate {cue}") == "ok"
-        expect status_in(ask_patiently("a", "wait")).mode == "stopped"
+        expect wait_for_rest("a").mode == "stopped"
       }
     }
 
@@ -694,32 +634,6 @@ test "a much worn metre is reported with every one of its passes" with scenarios
 }
 
 // ## Transfers
-
-const load_marked = `load {"length_mm":360000,`
-  + `"fragile":[{"from_mm":20000,"to_mm":22000,"max_speed_mm_s":100}],"splices_mm":[50000],`
-  + `"restricted":[{"from_mm":90000,"to_mm":120000}]}`
-
-// Gives an order, and returns the status once the deck is at rest.
-fn finish(order: Str) -> Status {
-  expect ask("a", order) == "ok"
-  status_in(ask_patiently("a", "wait"))
-}
-
-fn log() -> TransferLog {
-  reply = ask("observer", "log")
-  json.decode<TransferLog>(reply.trim_prefix("ok ")) catch _ { panic("not a log: {reply}") }
-}
-
-fn summary(now: TransferLog) -> Text {
-  "{now.from_mm}-{now.to_mm} {now.state}" + now.parts.map(part => " {part.kind.name}").join("")
-}
-
-// The whole reply for a transfer that's done, and all clean.
-fn clean_reply(from_mm: Int, to_mm: Int, own: Bool) -> Text {
-  passage = "\"from_mm\":{from_mm},\"to_mm\":{to_mm}"
-  part = "\{{passage},\"kind\":\"clean\",\"at_s\":0.000}"
-  "ok \{{passage},\"state\":\"done\",\"parts\":[{part}],\"own\":{own}}"
-}
 
 test "a transfer runs over its passage once, and comes to rest just after it" with scenarios {
   with_speedup(1000, () => {
@@ -734,7 +648,7 @@ test "a transfer runs over its passage once, and comes to rest just after it" wi
 
 test "a reel that's slow to brake gets the run-up and run-out that it needs" with scenarios {
   with_speedup(1000, () => {
-    expect ask("a", `load {"length_mm":360000,"play_ips":30,"max_tension_mn":100}`) == "ok"
+    expect ask("a", load_heavy) == "ok"
     _ = finish("transfer 100000 101000")
     expect summary(log()) == "100000-101000 done clean"
     expect ask("a", "passes")
@@ -744,10 +658,10 @@ test "a reel that's slow to brake gets the run-up and run-out that it needs" wit
 
 test "a transfer takes over from a wind, and is one order until its last stop" with scenarios {
   with_speedup(each(1, 10), () => {
-    expect ask("a", load_marked + "\nwind forward") == "ok\nok"
+    expect send("a", [load_marked, "wind forward"]) == ["ok", "ok"]
     while status().true_position_mm <= 5000 {}
     expect ask("a", "transfer 1000 2000") == "ok"
-    expect write_bytes("b", "wait\n", 100ms).bytes().is_empty()
+    expect send("b", ["wait"], 100ms).is_empty()
 
     var now = status(), was_heard = false
     while now.order == "transfer" {
@@ -757,17 +671,18 @@ test "a transfer takes over from a wind, and is one order until its last stop" w
     }
 
     expect was_heard and now.mode == "stopped" and 2000 <= now.true_position_mm <= 2120
-    expect status_in(write_bytes("b", "", 1s).bytes().utf8_lossy()) == now
+    expect listen("b") is [reply] and status_in(reply) == now
     expect summary(log()) == "1000-2000 done clean"
   })
 }
 
 test "the status is muted as soon as a transfer replaces play" with scenarios {
   with_server(() => {
-    expect ask("a", load_plain + "\nplay") == "ok\nok"
+    expect send("a", [load_plain, "play"]) == ["ok", "ok"]
     expect not status().muted
-    now = status_in(ask("a", "transfer 5000 6000\nstatus").trim_prefix("ok\n"))
-    expect now.order == "transfer" and now.speed_mm_s == 190.5 and now.muted
+    replies = run_script("a", ["transfer 5000 6000", "status"], 1s)
+    now = status_in(replies[1])
+    expect replies[0] == "ok" and now.order == "transfer" and now.speed_mm_s == 190.5 and now.muted
   })
 }
 
@@ -845,8 +760,8 @@ test "restricted tape is logged as muted, and so is the tape just beside it" wit
 
 test "an interrupted log ends where the transfer had got to, and grows no further" with scenarios {
   with_server(() => {
-    expect ask("a", load_marked + "\ntransfer 1000 15000\nlog")
-      == "ok\nok\n" + `ok {"from_mm":1000,"to_mm":15000,"state":"running","parts":[],"own":true}`
+    expect send("a", [load_marked, "transfer 1000 15000", "log"])
+      == ["ok", "ok", `ok {"from_mm":1000,"to_mm":15000,"state":"running","parts":[],"own":true}`]
     wait(5s)
     expect ask("b", "locate 360001").starts_with("error past_end ")  // This isn't an order.
     expect summary(log()) == "1000-15000 running clean"
@@ -865,13 +780,13 @@ test "an interrupted log ends where the transfer had got to, and grows no furthe
 test "the log lasts through other orders, until the reel comes off" with scenarios {
   with_speedup(1000, () => {
     no_transfer = "error no_transfer this reel has had no transfer since it was loaded"
-    expect ask("a", load_marked + "\nlog") == "ok\n{no_transfer}"
+    expect send("a", [load_marked, "log"]) == ["ok", no_transfer]
     for order in ["transfer 30000 40000", "locate 29000", "play", "wind back", "stop"] {
       _ = finish(order)
       expect ask("b", "log") == clean_reply(30_000, 40_000, own: false)
     }
 
-    expect ask("a", "unload\n{load_marked}\nlog") == "ok\nok\n{no_transfer}"
+    expect send("a", ["unload", load_marked, "log"]) == ["ok", "ok", no_transfer]
   })
 }
 
@@ -880,7 +795,7 @@ test "callers who transfer at once all get the same log, and it's own for just o
     expect ask("a", load_plain) == "ok"
     logs = simulate(only: [], () => tasks.map_index(3, i => {
       expect ask("caller-{i}", "transfer {i + 1}0000 {i + 1}1000") == "ok"
-      _ = ask_patiently("caller-{i}", "wait")
+      _ = wait_for_rest("caller-{i}")
       ask("caller-{i}", "log")
     }))
 
@@ -895,41 +810,9 @@ test "callers who transfer at once all get the same log, and it's own for just o
 
 // ## Orders that replace a transfer
 
-// It takes about 3.7 m to brake from play speed.
-const load_heavy = `load {"length_mm":360000,"play_ips":30,"max_tension_mn":100}`
-
-// Gives any orders, and returns the status straight after them. Unlike `ask`, it takes no time.
-fn status_after(caller: net.Conn, orders: [Str]) -> Status {
-  caller.add((orders.map(order => "{order}\n").join("") + "status\n").bytes)
-  var replies = List<u8>()
-  while not replies.ends_with("}\n") { replies.extend(caller.next() else panic("no reply")) }
-  status_in(replies.utf8_lossy().trim_prefix("ok\n".repeat(orders.size)))
-}
-
-// Gives the orders, and returns the status then and every 10 ms, up to the first that `is_last`.
-fn watch(orders: [Str], is_last: fn(Status) -> Bool) -> List<Status> {
-  caller = net.connect("127.0.0.1", scenarios.port)
-  var seen: List<Status> = [status_after(caller, orders)]
-  while not is_last(seen[seen.size - 1]) {
-    wait(10ms)
-    seen.push(status_after(caller, []))
-  }
-
-  seen
-}
-
-fn is_at_rest(now: Status) -> Bool { now.mode == "stopped" and now.order == "stop" }
-
-fn play_heavy_reel_beyond(place_mm: Thousandths, transfer: Str) {
-  _ = watch(
-    [load_heavy, transfer],
-    now => now.mode == "playing" and now.true_position_mm > place_mm,
-  )
-}
-
 test "a run-out stays muted when a stop, a locate or a wind replaces it" with scenarios {
   with_speedup(10, () => {
-    play_heavy_reel_beyond(10_210, "transfer 10000 10200")
+    play_beyond(10_210, [load_heavy, "transfer 10000 10200"])
     seen = watch(each("stop", "stop\nstop", "locate 0", "wind back").lines(), is_at_rest)
     expect seen[1].mode == "playing" and seen.all(now => now.muted)
     expect log().state == "done"
@@ -939,7 +822,7 @@ test "a run-out stays muted when a stop, a locate or a wind replaces it" with sc
 
 test "a run-up that's stopped brakes through its passage unheard" with scenarios {
   with_speedup(10, () => {
-    play_heavy_reel_beyond(9000, "transfer 10000 10200")
+    play_beyond(9000, [load_heavy, "transfer 10000 10200"])
     seen = watch(["stop"], is_at_rest)
     expect seen[0].true_position_mm < 10_000 and status().true_position_mm > 10_200
     expect seen.all(now => now.muted)
@@ -949,7 +832,7 @@ test "a run-up that's stopped brakes through its passage unheard" with scenarios
 
 test "a stop in the middle of a passage mutes it at once" with scenarios {
   with_speedup(10, () => {
-    play_heavy_reel_beyond(12_000, "transfer 10000 30000")
+    play_beyond(12_000, [load_heavy, "transfer 10000 30000"])
     expect not status().muted
     seen = watch(["stop"], is_at_rest)
     expect seen[0].speed_mm_s == 762 and seen.all(now => now.muted)
@@ -959,8 +842,8 @@ test "a stop in the middle of a passage mutes it at once" with scenarios {
 
 test "a play after a stopped transfer is heard, and so is braking from it" with scenarios {
   with_speedup(10, () => {
-    play_heavy_reel_beyond(10_210, "transfer 10000 10200")
-    expect ask("a", "stop\nplay") == "ok\nok"
+    play_beyond(10_210, [load_heavy, "transfer 10000 10200"])
+    expect send("a", ["stop", "play"]) == ["ok", "ok"]
     wait(100ms)  // The reply took another 100 ms to read.
     seen = watch(["stop"], is_at_rest)
     expect seen.all(now => now.muted == (now.speed_mm_s == 0))
@@ -970,11 +853,7 @@ test "a play after a stopped transfer is heard, and so is braking from it" with 
 
 test "a play that replaces a transfer is heard from then on, and isn't logged" with scenarios {
   with_speedup(10, () => {
-    _ = watch(
-      [load_long, "transfer 1000 10000"],
-      now => now.mode == "playing" and now.true_position_mm > 3000,
-    )
-
+    play_beyond(3000, [load_long, "transfer 1000 10000"])
     replies = run_script("a", ["play", "status", "log"])
     given = status_in(replies[1])
     expect replies[0] == "ok" and given.order == "play"
@@ -991,11 +870,10 @@ test "a play that replaces a transfer is heard from then on, and isn't logged" w
 test "a caller can tell that another's transfer of the same passage replaced its own"
     with scenarios {
   with_speedup(20, () => {
-    expect ask("first", load_long + "\ntransfer 1000 10000\nwait\nlog") == "ok\nok"
-    _ = watch([], now => now.mode == "playing" and now.true_position_mm > 2000)
+    expect send("first", [load_long, "transfer 1000 10000", "wait", "log"]) == ["ok", "ok"]
+    play_beyond(2000)
     second = run_script("second", ["transfer 1000 10000", "wait", "log"])
-    first = write_bytes("first", "", 1s).bytes().utf8_lossy()
-    expect first.lines()[1] == clean_reply(1000, 10_000, own: false)
+    expect listen("first")[1] == clean_reply(1000, 10_000, own: false)
     expect second[2] == clean_reply(1000, 10_000, own: true)
   })
 }
@@ -1003,10 +881,10 @@ test "a caller can tell that another's transfer of the same passage replaced its
 test "a transfer that another caller stops is interrupted, and still its caller's own"
     with scenarios {
   with_speedup(10, () => {
-    expect ask("first", load_long + "\ntransfer 1000 10000\nwait\nlog") == "ok\nok"
-    _ = watch([], now => now.mode == "playing" and now.true_position_mm > 3000)
+    expect send("first", [load_long, "transfer 1000 10000", "wait", "log"]) == ["ok", "ok"]
+    play_beyond(3000)
     expect ask("second", "stop") == "ok"
-    first = write_bytes("first", "", 1s).bytes().utf8_lossy().lines().map(line => "{line}")
+    first = listen("first")
     expect is_at_rest(status_in(first[0]))
     expect first[1].contains(`"state":"interrupted"`) and first[1].ends_with(`"own":true}`)
     expect ask("second", "log") == first[1].replace(`"own":true`, `"own":false`)
@@ -1029,13 +907,13 @@ test "a log stays its caller's own through other orders, until another transfer 
 }
 
 type Name = ann | bo | cy
-type Action = transfer | transfer_whole_tape | transfer_past_end | reconnect | other(Command)
+type Action = transfer | transfer_whole_tape | transfer_past_end | reconnect | other(Sample)
 
 test "whatever callers do, a log is own on just the connection that ordered its transfer" (
   steps: [(Name, Action); 12],
 ) with scenarios {
   with_speedup(20, () => {
-    expect ask("operator", Command.load.line) == "ok"
+    expect ask("operator", Sample.load.line) == "ok"
     for caller in Name.all {
       expect ask(caller.name, "log").starts_with("error no_transfer ")
     }
@@ -1055,9 +933,9 @@ test "whatever callers do, a log is own on just the connection that ordered its 
           scenarios.close(caller.name)
           if owner == caller { owner = none }
         }
-        :other(command) => {
-          reply = ask_patiently(caller.name, command.line)
-          if command is :unload and reply == "ok" { has_log = false }
+        :other(sample) => {
+          reply = ask(caller.name, sample.line, 60s)
+          if sample is :unload and reply == "ok" { has_log = false }
         }
       }
 
@@ -1085,7 +963,7 @@ test "marks that are added count as if they had come with the load" with scenari
   with_speedup(1000, () => {
     expect ask("a", load_marked) == "ok"
     as_loaded = describe()
-    expect ask("a", "unload\n{load_long}") == "ok\nok"
+    expect send("a", ["unload", load_long]) == ["ok", "ok"]
     expect ask("b", load_marked.replace(`load {"length_mm":360000,`, `mark {`)) == "ok"
     expect describe() == as_loaded
 
@@ -1101,9 +979,9 @@ test "a mark keeps the place, the passes and the log, and mutes the next transfe
   with_speedup(1000, () => {
     expect ask("a", load_marked) == "ok"
     _ = finish("transfer 30000 40000")
-    before = ask("a", "status\npasses\nlog")
+    before = run_script("a", ["status", "passes", "log"])
     expect ask("a", restrict(33_000, 34_000)) == "ok"
-    expect ask("a", "status\npasses\nlog") == before
+    expect run_script("a", ["status", "passes", "log"]) == before
 
     _ = finish("transfer 30000 40000")
     expect summary(log()) == "30000-40000 done clean muted clean"
@@ -1120,8 +998,8 @@ test "a wind slows for a stretch that's marked ahead of it, and its wait stays o
   // Each reply takes the test 100 ms to read, so only the slower run is sure to see the stretch.
   speedup = each(5, 20)
   with_speedup(speedup, () => {
-    expect ask("a", load_long + "\nwind forward") == "ok\nok"
-    expect write_bytes("b", "wait\n", 100ms).bytes().is_empty()
+    expect send("a", [load_long, "wind forward"]) == ["ok", "ok"]
+    expect send("b", ["wait"], 100ms).is_empty()
     while status().true_position_mm <= 5000 {}
     expect ask("a", `mark {"fragile":[{"from_mm":150000,"to_mm":151000,"max_speed_mm_s":500}]}`)
       == "ok"
@@ -1134,16 +1012,16 @@ test "a wind slows for a stretch that's marked ahead of it, and its wait stays o
     }
 
     expect on_stretch == [500] or (speedup == 20 and on_stretch.is_empty())
-    expect status_in(write_bytes("b", "", 1s).bytes().utf8_lossy()).true_position_mm > 359_995
+    expect listen("b") is [reply] and status_in(reply).true_position_mm > 359_995
   })
 }
 
 test "a running transfer mutes tape that's restricted ahead of it" with scenarios {
   with_speedup(20, () => {
-    expect ask("a", load_long + "\ntransfer 1000 15000") == "ok\nok"
+    expect send("a", [load_long, "transfer 1000 15000"]) == ["ok", "ok"]
     while status().true_position_mm <= 2000 {}
     expect ask("a", restrict(10_000, 11_000)) == "ok"
-    _ = ask_patiently("a", "wait")
+    _ = wait_for_rest("a")
     expect summary(log()) == "1000-15000 done clean muted clean"
     muted = log().parts[1]
     expect 9995 <= muted.from_mm <= 10_000 and 11_000 <= muted.to_mm <= 11_005
@@ -1152,11 +1030,7 @@ test "a running transfer mutes tape that's restricted ahead of it" with scenario
 
 test "tape that's restricted behind a running transfer is only muted in the next" with scenarios {
   with_speedup(10, () => {
-    _ = watch(
-      [load_long, "transfer 1000 10000"],
-      now => now.mode == "playing" and now.true_position_mm > 3000,
-    )
-
+    play_beyond(3000, [load_long, "transfer 1000 10000"])
     expect run_script("a", [restrict(1500, 2000), "wait"])[0] == "ok"
     expect ask("a", "log") == clean_reply(1000, 10_000, own: false)
 
@@ -1179,7 +1053,7 @@ test "a looser mark is listed, loosens nothing, and goes with the unload" with s
     expect summary(log()) == "10000-30000 done clean off_pitch clean"
     slowed = log().parts[1]
     expect 19_980 <= slowed.from_mm <= 20_000 and 22_000 <= slowed.to_mm <= 22_020
-    expect ask("a", "unload\n{load_marked}") == "ok\nok" and describe() == as_loaded
+    expect send("a", ["unload", load_marked]) == ["ok", "ok"] and describe() == as_loaded
   })
 }
 
@@ -1229,8 +1103,8 @@ test "a mark that's too long for a line is refused, and its connection stays ope
     expect ask("a", load_plain) == "ok"
     as_loaded = describe()
     line = ` mark {"splices_mm":[5]}`
-    expect ask("a", line.pad_end(each(262_145, 600_000)) + "\nstop")
-      == "error too_long a line may have at most 262144 bytes\nok"
+    expect send("a", [line.pad_end(each(262_145, 600_000)), "stop"])
+      == ["error too_long a line may have at most 262144 bytes", "ok"]
     expect describe() == as_loaded
     expect ask("a", line.pad_end(262_144)) == "ok"
   })
@@ -1238,7 +1112,7 @@ test "a mark that's too long for a line is refused, and its connection stays ope
 
 test "a mark that's too late to brake for is refused whole, and taken after a stop" with scenarios {
   with_server(() => {
-    expect ask("a", load_long + "\nwind forward") == "ok\nok"
+    expect send("a", [load_long, "wind forward"]) == ["ok", "ok"]
     as_loaded = describe()
     while status().true_position_mm <= 20_000 {}
     line = `mark {"splices_mm":[300000,24000],"restricted":[{"from_mm":0,"to_mm":9}]}`
@@ -1253,7 +1127,7 @@ test "a mark that's too late to brake for is refused whole, and taken after a st
 
 test "a mark that's too late and also past the end is refused as past the end" with scenarios {
   with_speedup(10, () => {
-    expect ask("a", load_long + "\nwind forward") == "ok\nok"
+    expect send("a", [load_long, "wind forward"]) == ["ok", "ok"]
     as_loaded = describe()
     while status().true_position_mm <= 20_000 {}
     start = `mark {"fragile":[{"from_mm":0,"to_mm":360000,"max_speed_mm_s":100}]`
@@ -1266,16 +1140,17 @@ test "a mark that's too late and also past the end is refused as past the end" w
 
 test "the status is muted as soon as the tape that's playing is restricted" with scenarios {
   with_server(() => {
-    expect ask("a", load_plain + "\nplay") == "ok\nok"
+    expect send("a", [load_plain, "play"]) == ["ok", "ok"]
     expect not status().muted
-    now = status_in(ask("a", restrict(0, 9000) + "\nstatus").trim_prefix("ok\n"))
-    expect now.order == "play" and now.speed_mm_s == 190.5 and now.muted
+    replies = run_script("a", [restrict(0, 9000), "status"], 1s)
+    now = status_in(replies[1])
+    expect replies[0] == "ok" and now.order == "play" and now.speed_mm_s == 190.5 and now.muted
   })
 }
 
 test "of the callers who mark at once, each adds all of its marks or none" with scenarios {
   with_server(() => {
-    expect ask("a", load_plain + "\nplay") == "ok\nok"
+    expect send("a", [load_plain, "play"]) == ["ok", "ok"]
     lines = [10_001, 10_002, 10_003].map(place => {
       splices = List.filled(500, "{place}").join(",")
       restrict(place, place).replace("]}", "],\"splices_mm\":[{splices}]}")
@@ -1292,7 +1167,7 @@ test "of the callers who mark at once, each adds all of its marks or none" with 
 test "a shutdown doesn't wait for a caller, or for the tape" with scenarios {
   with_server(() => {
     expect ask("a", load_plain) == "ok"
-    expect ask("a", each("play", "stop", "play\nwait")) == "ok"
+    expect send("a", each("play", "stop", "play\nwait").lines()) == ["ok"]
     since = checkpoint()
     send_sigterm()
     expect since.exit_codes() == [0]

@@ -2,173 +2,18 @@
 // race can be repeated.
 import net
 import tasks
-import server/scenarios { checkpoint, send_sigterm, wait, write_bytes }
+import server/scenarios { checkpoint, send_sigterm, wait }
 import ./report { LoggedPart, Thousandths }
 import ./scenes/helpers {
-  Sample, ask, clean_reply, exchange, finish, finish_sending, is_at_rest, listen, load_heavy,
-  load_long, load_marked, load_plain, log, play_beyond, run_script, send, start_script, status,
-  status_in, summary, wait_for_rest, watch,
+  Sample, ask, clean_reply, finish, finish_sending, is_at_rest, listen, load_heavy, load_long,
+  load_marked, load_plain, log, play_beyond, run_script, send, start_script, status, status_in,
+  summary, wait_for_rest, watch,
 }
 
-fn with_server(scenario: fn()) { with_speedup(1, scenario) }
+pub fn with_server(scenario: fn()) { with_speedup(1, scenario) }
 
-fn with_speedup(speedup: Int, scenario: fn()) {
+pub fn with_speedup(speedup: Int, scenario: fn()) {
   scenarios.run(main, settings: ["--listen", "127.0.0.1:8090", "--speedup", "{speedup}"], scenario)
-}
-
-test "callers share one deck, which holds one reel at a time" with scenarios {
-  with_server(() => {
-    expect ask("a", "describe") == "error no_reel no reel is loaded"
-    expect ask("a", load_plain) == "ok"
-    expect ask("b", "describe").starts_with(`ok {"length_mm":100000,"thickness_um":50,`)
-    expect ask("b", load_plain) == "error already_loaded unload the current reel first"
-    expect ask("b", "unload") == "ok"
-    expect ask("a", "unload") == "error no_reel no reel is loaded"
-  })
-}
-
-test "a description comes back whole, and the defaults are those in README.md" with scenarios {
-  with_server(() => {
-    full = `{"length_mm":9000,"thickness_um":35,"width_um":12700,"hub_diameter_mm":60,`
-      + `"empty_inertia_g_cm2":900,"max_tension_mn":800,"play_ips":1.875,"fragile":[`
-      + `{"from_mm":7,"to_mm":8,"max_speed_mm_s":9},{"from_mm":1,"to_mm":7,"max_speed_mm_s":2}],`
-      + `"splices_mm":[5,3,5],"splice_speed_mm_s":70,`
-      + `"restricted":[{"from_mm":9000,"to_mm":9000},{"from_mm":0,"to_mm":4}]}`
-    expect send("a", ["load {full}", "describe", "unload"]) == ["ok", "ok {full}", "ok"]
-
-    expect ask("a", load_plain) == "ok"
-    expect ask("a", "describe")
-      == `ok {"length_mm":100000,"thickness_um":50,"width_um":6350,"hub_diameter_mm":114,`
-        + `"empty_inertia_g_cm2":20000,"max_tension_mn":1500,"play_ips":7.500,"fragile":[],`
-        + `"splices_mm":[],"splice_speed_mm_s":400,"restricted":[]}`
-  })
-}
-
-test "of the callers who load at once, just one succeeds" with scenarios {
-  with_server(() => {
-    replies = simulate(only: [], () => tasks.map_index(3, i => ask("caller-{i}", load_plain)))
-    expect replies.count(reply => reply == "ok") == 1
-    expect replies.count(reply => reply.starts_with("error already_loaded")) == 2
-  })
-}
-
-test "a bad description is refused with the reason, on one line" with scenarios {
-  with_server(() => {
-    expect ask("a", `load {"length_mm":0}`)
-      == `error bad_argument "length_mm": must be 1 to 5000000`
-    reply = ask("a", `load {"length_mm":9,"a\nok":1}`)
-    expect reply.starts_with("error bad_argument ") and not reply.has('\n')
-    expect ask("a", "unload now") == "error bad_argument this command takes no argument"
-    expect ask("a", "describe") == "error no_reel no reel is loaded"
-  })
-}
-
-test "the play speed is a number, and has to be a standard one" with scenarios {
-  with_server(() => {
-    expect ask("a", `load {"length_mm":9000,"play_ips":7}`)
-      == `error bad_argument "play_ips": must be 1.875, 3.75, 7.5, 15 or 30`
-    expect send("a", [`load {"length_mm":9000,"play_ips":3.75}`, "play"]) == ["ok", "ok"]
-    expect status().speed_mm_s == 95.25
-  })
-}
-
-test "marks that aren't on the tape are refused, and so is a misspelled field" with scenarios {
-  with_server(() => {
-    for marks in [
-      `"fragile":[{"from_mm":5,"to_mm":4,"max_speed_mm_s":1}]`,
-      `"fragile":[{"from_mm":5,"to_mm":10,"max_speed_mm_s":1}]`,
-      `"fragile":[{"from_mm":1,"to_mm":2,"max_speed_mm_s":0}]`,
-      `"fragile":[{"from_mm":1,"to_mm":2}]`,
-      `"fragil":[]`,
-      `"restricted":[{"from_mm":1,"to_mm":2,"too_mm":8}]`,
-      `"restricted":[{"from_mm":1,"to_mm":8,"to_mm":2}]`,
-      `"restricted":[{"from_mm":5,"to_mm":4}]`,
-      `"restricted":[{"from_mm":5,"to_mm":10}]`,
-      `"fragile":null`,
-      `"splices_mm":[10]`,
-      `"splices_mm":[1],"splices_mm":[]`,
-      `"splices_mm":[` + "1,".repeat(1000) + "1]",
-    ] {
-      expect ask("a", `load {"length_mm":9,` + marks + "}").starts_with("error bad_argument ")
-    }
-
-    expect ask("a", `load {"length_mm":9,"splices_mm":[0,9]}`) == "ok"
-  })
-}
-
-test "a reel that couldn't be braked without overstraining its tape is refused" with scenarios {
-  with_server(() => {
-    heavy = `load {"length_mm":1000,"hub_diameter_mm":30,"max_tension_mn":100}`
-    expect ask("a", heavy) == "error too_heavy these reels can't be moved within that tension"
-    expect ask("a", "describe") == "error no_reel no reel is loaded"
-  })
-}
-
-test "with no reel, a line that can't be read is refused for that first" with scenarios {
-  with_server(() => {
-    for line in [`mark {}`, "transfer 9 5", "wait x"] {
-      expect ask("a", line).starts_with("error bad_argument ")
-    }
-
-    expect ask("a", "transfer 5 9") == "error no_reel no reel is loaded"
-    expect ask("a", "mark " + " ".repeat(262_144) + `{}`)
-      == "error too_long a line may have at most 262144 bytes"
-    expect ask("a", "status") == "error no_reel no reel is loaded"
-  })
-}
-
-test "a line that isn't a command closes the connection" with scenarios {
-  with_server(() => {
-    heard = exchange("a", [each("eject", "PLAY", "", " "), load_plain])
-    expect heard.replies == ["error unknown_command goodbye"] and heard.is_closed
-    expect ask("b", "describe") == "error no_reel no reel is loaded"
-  })
-}
-
-test "a line that's cut off by a disconnect isn't carried out" with scenarios {
-  with_server(() => {
-    expect ask("a", load_plain) == "ok"
-    _ = write_bytes("a", "wind forward", 1s)  // The rest would have been a safe speed.
-    scenarios.close("a")
-    wait(1s)
-    expect status().order == "stop" and status().true_position_mm == 0
-  })
-}
-
-test "a line may have 256 KiB, and a longer one closes the connection" with scenarios {
-  with_server(() => {
-    expect ask("a", load_plain.pad_end(262_144)) == "ok"
-    heard = exchange("a", ["play".pad_end(262_145)])
-    expect heard.replies == ["error too_long a line may have at most 262144 bytes"]
-    expect heard.is_closed and status().order == "stop"
-  })
-}
-
-test "a connection that's silent for 60 s is closed, unless it's in a wait" with scenarios {
-  with_server(() => {
-    expect send("waiting", [load_plain, "play", "wait"]) == ["ok", "ok"]
-    expect ask("silent", "play") == "ok"
-    expect not exchange("silent", [], 59s).is_closed
-    expect exchange("silent", [], 2s).is_closed
-
-    expect ask("operator", "stop") == "ok"
-    expect listen("waiting") is [reply] and status_in(reply).mode == "stopped"
-  })
-}
-
-test "a new reel is at its start, and at rest" with scenarios {
-  with_server(() => {
-    for command in ["status", "passes", "play", "stop", "wind back", "locate 0", "wait"] {
-      expect ask("a", command) == "error no_reel no reel is loaded"
-    }
-
-    expect ask("a", `load {"length_mm":762000}`) == "ok"
-    expect ask("a", "status")
-      == `ok {"mode":"stopped","order":"stop","position_mm":0.000,"uncertainty_mm":0.000,`
-        + `"true_position_mm":0.000,"counter_mm":0.000,"speed_mm_s":0.000,"tension_mn":500,`
-        + `"muted":true,"supply":{"diameter_mm":248.004,"inertia_g_cm2":51543,"rpm":0.000},`
-        + `"take_up":{"diameter_mm":114.000,"inertia_g_cm2":20000,"rpm":0.000}}`
-  })
 }
 
 test "the tape keeps time with the clock, or with a multiple of it" with scenarios {
@@ -185,50 +30,6 @@ test "the tape keeps time with the clock, or with a multiple of it" with scenari
     // Each reply takes the test 100 ms to read, and the tape needs about 50 ms to get going.
     expected_um = (checkpoint().at - started) * 1905 / 10 * speedup
     expect (now.true_position_mm.units - expected_um).abs() <= 20_000 * speedup
-  })
-}
-
-test "a wind carries on after its caller leaves, and the reel stays on till it stops"
-    with scenarios {
-  with_server(() => {
-    expect ask("a", load_plain) == "ok"
-    expect ask("a", "wind forward 2000") == "ok"
-    scenarios.close("a")
-    wait(5s)
-    expect status().speed_mm_s == 2000 and status().take_up.rpm > status().supply.rpm
-    expect ask("b", "wind back 100") == "ok"
-    wait(3s)
-    expect status().speed_mm_s == -100
-    expect ask("b", "unload") == "error moving stop the tape first"
-    expect ask("b", "stop") == "ok"
-    wait(1s)
-    expect ask("b", "unload") == "ok"
-  })
-}
-
-test "a reel can't be unloaded while it's settling" with scenarios {
-  with_server(() => {
-    expect send("a", [load_plain, "wind forward 1"]) == ["ok", "ok"]
-    expect ask("a", "stop") == "ok"
-    expect ask("a", "unload") == "error moving stop the tape first"
-    wait(200ms)
-    expect ask("a", "unload") == "ok"
-  })
-}
-
-test "if callers start the tape and unload it at once, just one of the two happens" with scenarios {
-  with_server(() => {
-    expect ask("a", load_plain) == "ok"
-    lines = ["play", "unload", "wind forward"]
-    replies = simulate(only: [], () => tasks.map_index(3, i => ask("caller-{i}", lines[i])))
-    no_reel = "error no_reel no reel is loaded"
-    if replies[1] == "ok" {
-      expect replies[0] == no_reel and replies[2] == no_reel and ask("a", "status") == no_reel
-    } else {
-      expect replies == ["ok", "error moving stop the tape first", "ok"]
-      wait(1s)  // If the second order replaced the first, the deck settles in between.
-      expect status().speed_mm_s > 0
-    }
   })
 }
 
@@ -633,8 +434,6 @@ test "a much worn metre is reported with every one of its passes" with scenarios
   })
 }
 
-// ## Transfers
-
 test "a transfer runs over its passage once, and comes to rest just after it" with scenarios {
   with_speedup(1000, () => {
     expect ask("a", load_marked) == "ok"
@@ -808,8 +607,6 @@ test "callers who transfer at once all get the same log, and it's own for just o
   })
 }
 
-// ## Orders that replace a transfer
-
 test "a run-out stays muted when a stop, a locate or a wind replaces it" with scenarios {
   with_speedup(10, () => {
     play_beyond(10_210, [load_heavy, "transfer 10000 10200"])
@@ -864,8 +661,6 @@ test "a play that replaces a transfer is heard from then on, and isn't logged" w
     expect ask("a", "log") == replies[2]
   })
 }
-
-// ## Whose log it is
 
 test "a caller can tell that another's transfer of the same passage replaced its own"
     with scenarios {
@@ -950,8 +745,6 @@ test "whatever callers do, a log is own on just the connection that ordered its 
     }
   })
 }
-
-// ## Marks that are added after the load
 
 fn describe() -> Text { ask("observer", "describe") }
 

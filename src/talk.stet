@@ -25,11 +25,7 @@ pub fn handle_connection(edit connection: listener.Connection) {
   caller = Callers.next()
   loop {
     connection.mark_idle()  // A shutdown doesn't wait for a connection that is between requests.
-    reply = carry_out(
-      edit connection,
-      caller,
-      read_request(edit connection),
-    ) catch Refusal(refusal) {
+    reply = answer_next_line(edit connection, caller) catch Refusal(refusal) {
       if refusal.closes { return connection.send("{refusal.reply()}\n") }
       refusal.reply()
     }
@@ -38,7 +34,7 @@ pub fn handle_connection(edit connection: listener.Connection) {
   }
 }
 
-fn read_request(edit connection: listener.Connection) -> Request {
+fn answer_next_line(edit connection: listener.Connection, caller: CallerId) -> Text {
   line = connection.read_line(max_line_size) catch :too_long {
     refusal = protocol.too_long(connection.buffered())
     if refusal.closes { fail listener.EndReason.too_long }  // send_goodbye gives the reply.
@@ -46,7 +42,7 @@ fn read_request(edit connection: listener.Connection) -> Request {
     fail refusal
   }
 
-  protocol.parse(line)
+  carry_out(edit connection, caller, protocol.parse(line))
 }
 
 fn carry_out(edit connection: listener.Connection, caller: CallerId, request: Request) -> Text {

@@ -13,14 +13,14 @@ pub proof fn estimate_is_cautious(reel: Reel, course: Course, position: Position
   prove every stretch in reel.fragile {
     speed <= fragile_zone(stretch).top_speed(course.at(position))
   } by {
-    zone_is_cautious(fragile_zone(stretch), course, position)
+    zone_is_cautious(fragile_zone(stretch), course, position)  // as for the end of the tape
   }
 
   // and for each splice.
   prove every splice in reel.splices_mm {
     speed <= splice_zone(reel, splice).top_speed(course.at(position))
   } by {
-    zone_is_cautious(splice_zone(reel, splice), course, position)
+    zone_is_cautious(splice_zone(reel, splice), course, position)  // as for a stretch
   }
 }
 
@@ -125,7 +125,7 @@ proof fn zone_is_in_time(zone: Zone, reel: Reel, course: Course, position: Posit
       is_in_hand(zone, course, position, speed)
     }
   } by {
-    shield_is_enough(zone, splice_zone(reel, splice), course, position, speed)
+    shield_is_enough(zone, splice_zone(reel, splice), course, position, speed)  // as for a stretch
   }
 }
 
